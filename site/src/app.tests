@@ -1,0 +1,7 @@
+import test_tabs { css, open_tab }
+
+with test_tabs
+
+test "the page has its name" {
+  expect open_tab("/").texts(css("h1")) == ["Skip It to the Green"]
+}

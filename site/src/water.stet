@@ -1,0 +1,131 @@
+// The pond's waves. The water has no state but the splashes that were made in it, so its shape at
+// any moment can be worked out again. The ball and every picture ask `Surface.at` for that shape.
+import math { tau }
+import ./vector { Spot }
+
+// A time on the pond's own clock, in milliseconds.
+pub type Time = Int
+
+// `steepness` is about the greatest slope of the waves, and `life` is how long they last.
+pub table Splash | steepness: F64 | wavelength: F64 | life: Int {
+  skip           | 0.07           | 1.0             | 5500
+  plunge         | 0.19           | 2.0             | 9000
+  pebble         | 0.19           | 2.2             | 9000
+  spring         | 0.15           | 2.0             | 7500
+}
+
+// Each splash sends out this many crests, one behind another.
+const crests = 3.0
+
+// The waves build up over about this distance from the splash, so that its center is smooth.
+const core_radius = 0.35
+
+pub data Ripple { splash: Splash, center: Spot, born: Time }
+
+// A place where the water wells up by itself, once in each `period`.
+pub data Spring { center: Spot, period: Period }
+type Period = Int where 1000 <= it <= 60_000
+
+pub data Pond { ripples: List<Ripple> = [], springs: List<Spring> = [], breeze: F64 = 0.0 }
+
+// The water at one place. `slope` points uphill, and its length is the rise in each meter.
+pub data Water { height: F64 = 0.0, slope: Spot = Spot {} }
+
+// A ripple at one moment. Its waves lie between `front` and `front - width` from its center.
+data Ring { center: Spot, front: F64, width: F64, amplitude: F64 }
+
+// The whole pond at one moment.
+pub type Surface { rings: List<Ring>, breeze: F64, seconds: F64 }
+
+// Long waves outrun short ones, as they do on deep water.
+pub fn Splash.speed(self) -> F64 { 1.25 * @wavelength.sqrt() }
+
+pub fn Ripple.is_moving(self, time: Time) -> Bool { @born < time < @born + @splash.life }
+
+fn Ripple.ring(self, time: Time) -> Ring {
+  age = F64(time - @born)
+  spent = age / F64(@splash.life)
+  Ring {
+    center: @center,
+    front: @splash.speed() * age / 1000.0,
+    width: crests * @splash.wavelength,
+    amplitude: @splash.steepness * @splash.wavelength / tau * (1.0 - spent * spent).powi(2),
+  }
+}
+
+fn Spring.ripples(self, time: Time) -> List<Ripple> {
+  latest = time - time.floor_mod(@period)
+  List.filled_by(Splash.spring.life / @period + 1, earlier => {
+    Ripple { splash: :spring, center: @center, born: latest - earlier * @period }
+  })
+}
+
+pub fn Pond.surface(self, time: Time) -> Surface {
+  welling = @springs.flat_map(spring => spring.ripples(time))
+  moving = @ripples.filter(ripple => ripple.is_moving(time))
+    + welling.filter(ripple => ripple.is_moving(time))
+  Surface {
+    rings: moving.map(ripple => ripple.ring(time)),
+    breeze: @breeze,
+    seconds: F64(time) / 1000.0,
+  }
+}
+
+// Drops the ripples that have died away by `now`.
+pub fn Pond.settle(edit self, now: Time) {
+  @ripples.retain(ripple => now < ripple.born + ripple.splash.life)
+}
+
+// Where waves cross, their heights add up, and so do their slopes.
+pub fn Surface.at(self, spot: Spot) -> Water {
+  var water = @ruffle(spot)
+  for ring in @rings {
+    (dx, dy) = (spot.x - ring.center.x, spot.y - ring.center.y)
+    distance = (dx * dx + dy * dy).sqrt()
+    if distance >= ring.front or distance <= max(ring.front - ring.width, 0.0) { continue }
+
+    (height, rise) = ring.profile(distance)
+    water.height += height
+    water.slope.x += rise * dx / distance
+    water.slope.y += rise * dy / distance
+  }
+
+  water
+}
+
+// The height at a distance from the center, and how fast it rises going outward. It's a sine wave
+// inside an envelope, which swells just behind the front and then tails off.
+fn Ring.profile(self, distance: F64) -> (F64, F64) {
+  behind = (@front - distance) / @width
+  envelope = 6.75 * behind * (1.0 - behind) * (1.0 - behind)
+  envelope_rise = -6.75 * (1.0 - behind) * (1.0 - 3.0 * behind) / @width
+
+  phase = tau * crests * behind
+  wave = phase.sin()
+  wave_rise = -tau * crests / @width * phase.cos()
+
+  reach = distance * distance + core_radius * core_radius
+  core = distance * distance / reach
+  core_rise = 2.0 * distance * core_radius * core_radius / (reach * reach)
+
+  rise = (envelope_rise * wave + envelope * wave_rise) * core + envelope * wave * core_rise
+  (@amplitude * envelope * wave * core, @amplitude * rise)
+}
+
+// The breeze makes two faint trains of waves that cross. The ball feels even these.
+fn Surface.ruffle(self, spot: Spot) -> Water {
+  first = 2.3 * spot.x + 6.1 * spot.y + 2.2 * @seconds
+  second = -3.7 * spot.x + 8.3 * spot.y + 2.9 * @seconds
+  size = @breeze * 0.0003
+  (first_rise, second_rise) = (size * first.cos(), size * second.cos())
+  Water {
+    height: size * (first.sin() + second.sin()),
+    slope: Spot {
+      x: 2.3 * first_rise - 3.7 * second_rise,
+      y: 6.1 * first_rise + 8.3 * second_rise,
+    },
+  }
+}
+
+// How many degrees the water rises in a direction.
+pub fn Water.tilt(self, direction: Spot) -> F64 { @slope.dot(direction).atan().to_degrees() }
