@@ -75,7 +75,9 @@ pub type Tally { pub readonly contacts: List<Contact>, pub readonly skips: Int }
   // Nothing follows a sinking.
   claim every i in 1..@contacts.size { @contacts[i - 1].is_held() }
   // No touch is counted twice.
-  claim every i in 1..@contacts.size { @contacts[i - 1].time < @contacts[i].time }
+  claim every later in 0..@contacts.size {
+    every earlier in 0..later { @contacts[earlier].time < @contacts[later].time }
+  }
 
 pub fn Tally.new() -> Tally { Tally { contacts: [], skips: 0 } }
 

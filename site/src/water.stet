@@ -24,7 +24,7 @@ pub data Ripple { splash: Splash, center: Spot, born: Time }
 
 // A place where the water wells up by itself, once in each `period`.
 pub data Spring { center: Spot, period: Period }
-type Period = Int where 1000 <= it <= 60_000
+type Period = Int where 2500 <= it <= 60_000
 
 pub data Pond { ripples: List<Ripple> = [], springs: List<Spring> = [], breeze: F64 = 0.0 }
 
@@ -40,35 +40,47 @@ pub type Surface { rings: List<Ring>, breeze: F64, seconds: F64 }
 // Long waves outrun short ones, as they do on deep water.
 pub fn Splash.speed(self) -> F64 { 1.25 * @wavelength.sqrt() }
 
-pub fn Ripple.is_moving(self, time: Time) -> Bool { @born < time < @born + @splash.life }
-
-fn Ripple.ring(self, time: Time) -> Ring {
-  age = F64(time - @born)
-  spent = age / F64(@splash.life)
+// The ring of a splash that was made `age` milliseconds ago.
+fn Splash.ring(self, center: Spot, age: F64) -> Ring {
+  spent = min(age / F64(@life), 1.0)
   Ring {
-    center: @center,
-    front: @splash.speed() * age / 1000.0,
-    width: crests * @splash.wavelength,
-    amplitude: @splash.steepness * @splash.wavelength / tau * (1.0 - spent * spent).powi(2),
+    center,
+    front: @speed() * age / 1000.0,
+    width: crests * @wavelength,
+    amplitude: @steepness * @wavelength / tau * (1.0 - spent * spent).powi(2),
   }
 }
 
-fn Spring.ripples(self, time: Time) -> List<Ripple> {
-  latest = time - time.floor_mod(@period)
-  List.filled_by(Splash.spring.life / @period + 1, earlier => {
-    Ripple { splash: :spring, center: @center, born: latest - earlier * @period }
-  })
+pub fn Ripple.age(self, time: Time) -> F64 { F64(time) - F64(@born) }
+
+pub fn Ripple.is_moving(self, time: Time) -> Bool {
+  @born < time and @age(time) < F64(@splash.life)
+}
+
+// A spring's waves last for at most three of its periods.
+fn Spring.rings(self, time: Time) -> List<Ring> {
+  age = F64(time.floor_mod(@period))
+  [0.0, 1.0, 2.0].map(earlier => Splash.spring.ring(@center, age + earlier * F64(@period)))
 }
 
 pub fn Pond.surface(self, time: Time) -> Surface {
-  welling = @springs.flat_map(spring => spring.ripples(time))
   moving = @ripples.filter(ripple => ripple.is_moving(time))
-    + welling.filter(ripple => ripple.is_moving(time))
+  rings = moving.map(ripple => ripple.splash.ring(ripple.center, ripple.age(time)))
   Surface {
-    rings: moving.map(ripple => ripple.ring(time)),
+    rings: rings + @springs.flat_map(spring => spring.rings(time)),
     breeze: @breeze,
     seconds: F64(time) / 1000.0,
   }
+}
+
+// A splash never changes what the water was before it.
+pub fn Pond.add(edit self, ripple: Ripple) {
+  claim identical(@ripples, old @ripples + [ripple])
+  claim every time: Time {
+    if time <= ripple.born { identical(@surface(time), (old self).surface(time)) }
+  }
+
+  @ripples.push(ripple)
 }
 
 // Drops the ripples that have died away by `now`.

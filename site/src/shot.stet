@@ -1,0 +1,108 @@
+// A whole shot. It's worked out at the swing, and the page then plays it back, so it's the same at
+// any frame rate, and the replay shows just what happened.
+import ./ball { Ball }
+import ./contact { Contact }
+import ./launch { Launch }
+import ./layout { Layout, Obstacle }
+import ./vector { Point }
+import ./wake { Wake }
+import ./water { Pond, Time }
+
+// No shot lasts this long, in milliseconds.
+const longest_shot = 20_000
+
+// A ball that has skipped has to rise this far above the water before it can touch it again.
+const clear_of_water = 0.01
+
+pub type Ending = sank | holed | stopped
+pub data Knock { obstacle: Obstacle, time: Time }
+
+pub type Shot {
+  pub readonly start: Time,
+  // This has the ball's place at each millisecond from the start.
+  pub readonly path: List<Point>,
+  pub readonly wake: Wake,
+  pub readonly knock: Knock? = none,
+  // This is none only for a forecast, which stops partway.
+  pub readonly ending: Ending? = none,
+  ball: Ball,
+  is_wet: Bool = false,
+}
+  claim @path.size > 0
+
+pub fn Shot.played(layout: Layout, pond: Pond, launch: Launch, time: Time) -> Shot {
+  var shot = Shot.begun(pond, launch, time)
+  while shot.ending is none and shot.path.size < longest_shot { shot.step(layout) }
+  shot
+}
+
+// The start of the shot that would be played now. It goes as far as the second time that the ball
+// comes down, which is enough to show what the first bounce does.
+pub fn Shot.forecast(layout: Layout, pond: Pond, launch: Launch, time: Time) -> Shot {
+  var shot = Shot.begun(pond, launch, time)
+  while shot.ending is none
+      and shot.knock is none
+      and shot.contacts().size < 2
+      and shot.ball.spin > 0.0 {
+    shot.step(layout)
+  }
+
+  shot
+}
+
+fn Shot.begun(pond: Pond, launch: Launch, time: Time) -> Shot {
+  ball = Ball.struck(launch)
+  Shot { start: time, path: [ball.place], wake: Wake(pond), ball }
+}
+
+pub fn Shot.contacts(self) -> [Contact] { @wake.tally.contacts }
+pub fn Shot.skips(self) -> Int { @wake.tally.skips }
+pub fn Shot.end(self) -> Time { @start + @path.size - 1 }
+pub fn Shot.last_place(self) -> Point { @path[@path.size - 1] }
+pub fn Shot.place_at(self, time: Time) -> Point { @path[(time - @start).clamp(0, @path.size - 1)] }
+
+pub fn Shot.skips_by(self, time: Time) -> Int {
+  @contacts().count(contact => contact.is_held() and contact.time <= time)
+}
+
+fn Shot.step(edit self, layout: Layout) {
+  time = @end() + 1
+  @ball.fly()
+  if @knock is none and layout.obstacle_at(@ball.place) is some(obstacle) {
+    @knock = Knock { obstacle, time }
+    @ball.rebound()
+  }
+
+  if layout.ground(@ball.place.spot()) == :water { @cross_water(time) } else { @cross_land(layout) }
+  @path.push(@ball.place)
+}
+
+fn Shot.cross_water(edit self, time: Time) {
+  water = @wake.pond.surface(time).at(@ball.place.spot())
+  gap = @ball.place.z - water.height
+  if gap > clear_of_water { @is_wet = false }
+  if gap > 0.0 { return }
+  if @is_wet { return @ball.ride(water) }
+
+  contact = @wake.touch(@ball, time)
+  @ball = Ball {
+    place: contact.place,
+    motion: contact.exit_motion(),
+    spin: contact.impact().exit_spin(),
+  }
+
+  @is_wet = true
+  if not contact.is_held() { @ending = :sank }
+}
+
+fn Shot.cross_land(edit self, layout: Layout) {
+  @is_wet = false
+  if @ball.place.z > 0.0 { return }
+
+  @ball.meet_grass(layout)
+  if @ball.drops_into(layout.cup) {
+    @ending = :holed
+  } else if @ball.is_still() {
+    @ending = :stopped
+  }
+}

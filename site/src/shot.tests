@@ -1,0 +1,91 @@
+import ./vector { Spot }
+import ./water { Ripple, Splash }
+
+const short_pond = Layout { cup: Spot { x: 22.0, y: 1.0 } }
+const long_pond = Layout { cup: Spot { x: 60.0 } }
+
+fn calm_shot(layout: Layout, launch: Launch = Launch {}) -> Shot {
+  Shot.played(layout, Pond {}, launch, 0)
+}
+
+test "a level launch lands where a falling ball would" {
+  // It falls 0.5 m at 9.8 less 0.3 of lift, which takes 0.324 seconds.
+  first = calm_shot(long_pond, launch: Launch { loft: 0, speed: 100, spin: 1000 }).contacts()[0]
+  expect first.place.x.is_near(3.22, 0.03) and 322 <= first.time <= 326
+}
+
+test "a ball skips until it's too slow, and that last contact earns nothing" {
+  shot = calm_shot(long_pond)
+  expect shot.ending == :sank and shot.skips() == 8 and shot.contacts().size == 9
+  expect shot.contacts()[8].verdict() == :too_slow
+  expect shot.skips_by(shot.contacts()[2].time) == 3
+  expect shot.skips_by(shot.contacts()[2].time - 1) == 2
+}
+
+test "a lofted ball dives in" {
+  shot = calm_shot(long_pond, launch: Launch { loft: 160 })
+  expect shot.skips() == 0 and shot.contacts().map(contact => contact.verdict()) == [:too_steep]
+}
+
+test "a ball that crosses stops on the green, and backspin stops it sooner" {
+  spun = calm_shot(short_pond, launch: Launch { speed: 150, spin: 5000 })
+  unspun = calm_shot(short_pond, launch: Launch { speed: 170, spin: 1000 })
+  expect spun.ending == :stopped and short_pond.is_on_green(spun.last_place().spot())
+  expect unspun.last_place().x > spun.last_place().x + 1.0
+}
+
+test "a ball that hits a log drops in the water in front of it" {
+  shot = calm_shot(Layout { ..long_pond, obstacles: [:log(11.0, -3.0, 3.0)] })
+  expect shot.knock is not none and shot.ending == :sank and shot.last_place().x < 11.0
+}
+
+type Decimeters = Int where -40 <= it <= 40
+type Delay = Int where 0 <= it <= 5000
+data Stir { splash: Splash, x: Decimeters, y: Decimeters, ago: Delay }
+
+fn stirred(stirs: [Stir]) -> Pond {
+  ripples = stirs.map(stir => {
+    center = Spot { x: 9.0 + F64(stir.x) / 5.0, y: F64(stir.y) / 10.0 }
+    Ripple { splash: stir.splash, center, born: -stir.ago }
+  })
+
+  Pond { ripples, breeze: 1.0 }
+}
+
+// This reads the path and the finished pond alone, as someone watching the picture would.
+fn times_seen_to_touch(layout: Layout, shot: Shot) -> List<Time> {
+  var times = List<Time>(), is_in_air = true
+  for elapsed, place in shot.path {
+    if layout.ground(place.spot()) != :water {
+      is_in_air = true
+      continue
+    }
+
+    gap = place.z - shot.wake.pond.surface(shot.start + elapsed).at(place.spot()).height
+    expect gap >= 0.0
+    if is_in_air and gap == 0.0 { times.push(shot.start + elapsed) }
+    is_in_air = gap > 0.01 or (is_in_air and gap > 0.0)
+  }
+
+  times
+}
+
+test "each touch that can be seen is one contact, and every shot ends" (
+  launch: Launch,
+  stirs: [Stir; 4],
+) {
+  set_time_limit(120s)
+  shot = Shot.played(short_pond, stirred(stirs), launch, 0)
+  expect shot.contacts().map(contact => contact.time) == times_seen_to_touch(short_pond, shot)
+  expect shot.ending is not none
+  expect (shot.ending == :sank) == (shot.contacts().size == shot.skips() + 1)
+  expect shot.wake.pond.ripples.size == 4 + shot.contacts().size
+}
+
+test "the forecast is the start of the shot" (launch: Launch, stirs: [Stir; 2]) {
+  set_time_limit(120s)
+  forecast = Shot.forecast(short_pond, stirred(stirs), launch, 0)
+  shot = Shot.played(short_pond, stirred(stirs), launch, 0)
+  expect forecast.path[..] == shot.path[..forecast.path.size]
+  expect forecast.contacts().size >= min(shot.contacts().size, 1)
+}
