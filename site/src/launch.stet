@@ -15,7 +15,7 @@ pub type Loft = Int where 0 <= it <= highest_loft
 pub type Speed = Int where least_speed <= it <= most_speed
 pub type Spin = Int where least_spin <= it <= most_spin
 
-pub data Launch { aim: Aim = 0, loft: Loft = 20, speed: Speed = 140, spin: Spin = 3000 }
+pub data Launch { aim: Aim = 0, loft: Loft = 20, speed: Speed = 125, spin: Spin = 3000 }
 
 pub fn Launch.motion(self) -> Point {
   velocity(F64(@speed) / 10.0, F64(-@aim) / 10.0, F64(@loft) / 10.0)

@@ -92,3 +92,7 @@ pub fn Layout.shore(self, degrees: F64) -> Spot {
   outward = heading(degrees) * @reach(degrees)
   @middle() + Spot { x: outward.x * @half_size().x, y: outward.y * @half_size().y }
 }
+
+pub fn Layout.is_open_water(self, spot: Spot) -> Bool {
+  @ground(spot) == :water and @obstacle_at(spot.at_height(0.0)) is none
+}

@@ -4,7 +4,7 @@ import ./water { Ripple, Splash }
 const short_pond = Layout { cup: Spot { x: 22.0, y: 1.0 } }
 const long_pond = Layout { cup: Spot { x: 60.0 } }
 
-fn calm_shot(layout: Layout, launch: Launch = Launch {}) -> Shot {
+fn calm_shot(layout: Layout, launch: Launch = Launch { speed: 140 }) -> Shot {
   Shot.played(layout, Pond {}, launch, 0)
 }
 

@@ -1,0 +1,44 @@
+import ./course { hole }
+
+const open_water = Spot { x: 6.5, y: 0.5 }
+
+test "the outcome is hidden, and nothing else can be hit or thrown, while the ball is out" {
+  var play = Play(hole(1))
+  play.swing(Launch { speed: 100 })
+  play.advance(300)
+  ripples = play.pond.ripples.size
+  play.swing(Launch {})
+  play.throw_pebble(open_water)
+  expect play.balls_hit == 1 and play.pond.ripples.size == ripples and play.outcome() is none
+  play.advance(3000)
+  expect play.outcome() == some(:sank)
+}
+
+test "pebbles go one at a time, and only into open water" {
+  var play = Play(hole(3))
+  for target in [Spot { x: 10.5 }, Spot { x: 22.0 }, open_water, open_water] {
+    play.throw_pebble(target)
+  }
+
+  expect play.pond.ripples == [Ripple { splash: :pebble, center: open_water, born: 700 }]
+  play.advance(700)
+  play.throw_pebble(open_water)
+  expect play.pond.ripples.size == 2
+}
+
+test "a hole with no pebbles takes none" {
+  var play = Play(hole(6))
+  play.throw_pebble(open_water)
+  expect play.pond.ripples.is_empty()
+}
+
+test "a sunk ball raises the ramp for the next, until its waves die" {
+  var play = Play(hole(6))
+  launch = hole(6).tip.launch
+  expect not play.would_make(launch)
+  play.swing(launch)
+  play.advance(4540)
+  expect play.forecast(launch).contacts()[0].impact().ramp > 2.0 and play.would_make(launch)
+  play.advance(9000)
+  expect not play.would_make(launch)
+}
