@@ -1,3 +1,8 @@
+import ./stage { Stage }
+
 view Page() {
-  <main class="flow narrow"><h1>"Skip It to the Green"</h1></main>
+  <main class="game dark">
+    <h1 class="sr-only">"Skip It to the Green"</h1>
+    <div class="stage"><Stage/></div>
+  </main>
 }

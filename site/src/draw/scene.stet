@@ -1,0 +1,52 @@
+// The picture of a hole. What never moves is painted once, into layers that each frame then stacks.
+import browser
+import ../layout { Layout }
+import ../water { Surface }
+import ./brush { Pen }
+import ./camera { Camera }
+import ./landscape
+import ./light { Light }
+import ./shading { Grid, Shader }
+
+pub type Scene {
+  pub readonly camera: Camera,
+  pub readonly light: Light,
+  shader: Shader,
+  water_pixels: ImageData,
+  water: Pen,
+  land: Pen,
+}
+
+pub fn Scene.new(camera: Camera, layout: Layout, light: Light) -> Scene {
+  grid = Grid.covering(camera)
+  water = brush.pen_of(document.create_element("canvas"))
+  water.canvas.width = grid.columns
+  water.canvas.height = grid.rows
+  water.scale(F64(grid.columns) / camera.width, F64(grid.rows) / camera.height)
+  landscape.draw_sky(water, camera.mirrored(), layout, light)
+  water_pixels = water.get_image_data(0, 0, grid.columns, grid.rows)
+
+  land = new_layer(camera)
+  landscape.draw_sky(land, camera, layout, light)
+  landscape.draw_ground(land, camera, layout, light)
+
+  shader = Shader(camera, layout, light, water_pixels.data.list())
+  Scene { camera, light, shader, water_pixels, water, land }
+}
+
+fn new_layer(camera: Camera) -> Pen {
+  canvas = document.create_element("canvas")
+  _ = brush.fit(canvas, camera.width, camera.height)
+  brush.pen_of(canvas)
+}
+
+pub fn Scene.draw_pond(self, pen: Pen, surface: Surface) {
+  @water_pixels.data.update((edit pixels) => @shader.shade(surface, edit pixels))
+  @water.put_image_data(@water_pixels, 0, 0)
+  @stack(pen, @water)
+  @stack(pen, @land)
+}
+
+fn Scene.stack(self, pen: Pen, layer: Pen) {
+  pen.draw_image(layer.canvas, 0, 0, @camera.width, @camera.height)
+}
