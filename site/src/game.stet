@@ -2,8 +2,8 @@
 import ./course { HoleNumber }
 import ./play { Play }
 
-pub var number: HoleNumber = 4
-pub var play = Play(course.hole(4))
+pub var number: HoleNumber = 1
+pub var play = Play(course.hole(1))
 
 // The pond's clock counts whole milliseconds, so the rest of one is carried to the next frame.
 task keep_time {

@@ -2,6 +2,7 @@
 import browser
 import ./draw/brush
 import ./draw/camera { Camera }
+import ./draw/frame
 import ./draw/light
 import ./draw/scene { Scene }
 import ./game
@@ -24,7 +25,7 @@ fn paint(canvas: HTMLCanvasElement) {
     view = Scene(Camera.framing(layout, size.0, size.1), layout, light.light_for(number))
     pen = brush.pen_of(canvas)
     while game.number == number and size_of(canvas) == size {
-      view.draw_pond(pen, game.play.pond.surface(game.play.now))
+      frame.draw(pen, view, game.play)
       _ = await Window.next_frame()
     }
   }

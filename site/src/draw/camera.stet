@@ -24,7 +24,7 @@ pub fn Camera.framing(layout: Layout, width: F64, height: F64) -> Camera {
   wideness = ((width / height - 0.7) / 1.2).clamp(0.0, 1.0)
   ahead = heading(20.0 + 38.0 * wideness)
   length = layout.cup.x
-  eye = (layout.middle() - ahead * (1.3 * length)).at_height((0.8 - 0.3 * wideness) * length)
+  eye = (layout.middle() - ahead * (1.3 * length)).at_height((0.78 - 0.33 * wideness) * length)
   unfitted = Camera { width, height, eye, ahead }
 
   seen = landmarks(layout).map(point => unfitted.project(point))

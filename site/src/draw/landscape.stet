@@ -10,7 +10,7 @@ import ./camera { Camera, Pixel }
 import ./light { Light }
 
 // The ground is only drawn this far from the camera, and the hills stand there.
-pub fn far_depth(camera: Camera, layout: Layout) -> F64 { camera.depth(layout.cup) + 13.0 }
+pub fn far_depth(camera: Camera, layout: Layout) -> F64 { camera.depth(layout.cup) + 10.0 }
 
 fn skyline(camera: Camera, layout: Layout) -> Pixel {
   camera.project_flat(camera.eye.spot() + camera.ahead * far_depth(camera, layout))
@@ -32,8 +32,8 @@ pub fn draw_sky(pen: Pen, camera: Camera, layout: Layout, light: Light) {
   meters = camera.width / base.scale
   draw_sun(pen, meters * 0.8, light)
   draw_clouds(pen, meters, reach / base.scale, light)
-  draw_hill(pen, meters, 3.0, light.on(0x4f8a80, distance: 0.72).css())
-  draw_hill(pen, meters, 1.7, light.on(0x3f7f5c, distance: 0.55).css())
+  draw_hill(pen, meters, 2.5, light.on(0x4f8a80, distance: 0.72).css())
+  draw_hill(pen, meters, 1.5, light.on(0x3f7f5c, distance: 0.55).css())
   pen.restore()
 }
 

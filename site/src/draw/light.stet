@@ -36,12 +36,12 @@ const afternoon = Light {
 }
 
 const dusk = Light {
-  zenith: rgb(0x454a8c),
+  zenith: rgb(0x5560a8),
   glow: rgb(0xff9f78),
   sun: rgb(0xffd9b8),
   haze: rgb(0x96749a),
   deep: rgb(0x122458),
-  tint: rgb(0xb0a3c8),
+  tint: rgb(0xc4b2d0),
 }
 
 pub fn light_for(number: HoleNumber) -> Light {

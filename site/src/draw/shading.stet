@@ -86,8 +86,8 @@ fn Shader.color(self, water: Water, column: Int, row: Int, sheen: F64) -> Color 
 
   mirrored = @reflected(F64(column) + 9.0 * eased(across), F64(row) + 16.0 * eased(away))
   color = @light.deep.mix(mirrored, (sheen + 0.42 * eased(facing_sun * 0.6)).clamp(0.05, 1.0))
-  glint = ((facing_sun - 0.02) * 6.0).clamp(0.0, 0.75)
-  color.mix(@light.sun, glint * glint * 1.3 + glint * 0.2)
+  glint = ((facing_sun - 0.006) * 5.0).clamp(0.0, 0.7)
+  color.mix(@light.sun, glint * (0.55 + glint))
 }
 
 // Maps a slope to between -1 and 1, so that the faintest shows and the steepest stays in bounds.
