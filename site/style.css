@@ -2,13 +2,37 @@
 
 @palette { color: #2f9e8f }
 
-.game {
-  display: grid;
-  grid-template-rows: minmax(0, 1fr) auto;
-  height: 100dvh;
+:root {
+  --gold: #ffd35c;
+  --coral: #ff8f7d;
+  --mint: #8df0b8;
+  --ink: #0a1f24;
+  --pale: #b7cfcc;
+  --radius: 12px;
+  --serif: "Iowan Old Style", "Palatino Linotype", Palatino, Georgia, serif;
 }
 
-.stage { position: relative; overflow: hidden }
+h2, h3 { font-family: var(--serif) }
+
+.game {
+  display: grid;
+  grid-template: minmax(15rem, 1fr) auto / minmax(0, 1fr);
+  height: 100dvh;
+  background: var(--ink);
+  color: white;
+  font-variant-numeric: tabular-nums;
+  outline: none;
+}
+
+.glass {
+  border-radius: 14px;
+  background: rgb(10 31 36 / 0.8);
+  box-shadow: 0 4px 18px rgb(0 0 0 / 0.2);
+}
+
+/* The pond, and what lies over it. */
+
+.stage { position: relative; overflow: hidden; user-select: none; -webkit-user-select: none }
 
 #pond {
   position: absolute;
@@ -16,4 +40,72 @@
   width: 100%;
   height: 100%;
   touch-action: none;
+  cursor: crosshair;
+}
+
+.hud {
+  position: absolute;
+  inset: 0 0 auto;
+  display: flex;
+  align-items: start;
+  justify-content: space-between;
+  gap: 1rem;
+  padding: 0.9rem 1.1rem;
+  pointer-events: none;
+}
+
+.hud button { pointer-events: auto }
+
+.hole { max-width: 23rem; padding: 0.7rem 1rem 0.8rem }
+.hole h1 { margin: 0; color: var(--gold); font: 700 0.7rem var(--font-sans); letter-spacing: 0.14em; text-transform: uppercase }
+.hole h2 { margin: 0.1rem 0 0.2rem; font-size: 1.55rem; line-height: 1.2 }
+.hole p { margin: 0; color: #dcebe8; font-size: 0.875rem; line-height: 1.35 }
+
+.corner { display: flex; gap: 0.5rem }
+
+.skips { display: flex; align-items: center; gap: 0.7rem; height: 2.6rem; padding: 0 0.9rem; font-weight: 600; white-space: nowrap }
+.pips { display: flex; gap: 0.28rem }
+.pips i { width: 0.8rem; height: 0.8rem; border: 2px solid var(--gold); border-radius: 50% }
+.pips .lit { background: var(--gold); animation: pop 0.3s }
+.pips .spare { border-color: var(--mint); background: var(--mint) }
+
+.report { position: absolute; right: 1.1rem; bottom: 0.9rem; max-width: min(30rem, 100% - 2.2rem) }
+
+.result { display: flex; align-items: center; gap: 1rem; padding: 0.75rem 1rem; animation: rise 0.25s }
+.result h3 { margin: 0; color: var(--coral); font-size: 1.2rem }
+.result.made h3 { color: var(--gold) }
+.result p { margin: 0.1rem 0 0; color: #dcebe8; font-size: 0.875rem; line-height: 1.35 }
+
+@keyframes pop { from { scale: 1.9 } }
+@keyframes rise { from { opacity: 0; translate: 0 0.6rem } }
+
+/* The controls. */
+
+.controls { display: flex; align-items: center; gap: 1.75rem; padding: 0.85rem 1.25rem }
+
+.sliders { display: grid; flex: 1; grid-template-columns: repeat(4, minmax(0, 1fr)); gap: 0.4rem 1.5rem }
+.slider { gap: 0.25rem }
+.slider span { display: flex; justify-content: space-between; color: var(--pale); font-size: 0.85rem; white-space: nowrap }
+.slider b { color: white }
+.slider input { width: 100%; accent-color: var(--gold) }
+
+.actions { display: flex; gap: 0.6rem }
+.actions button { flex-direction: column; gap: 0.1rem; height: 3.6rem; user-select: none; -webkit-user-select: none }
+
+.swing {
+  width: 9.5rem;
+  border: 0;
+  background: var(--gold);
+  color: var(--ink);
+  font-size: 1.15rem;
+  font-weight: 700;
+  line-height: 1.1;
+  touch-action: none;
+}
+
+.swing small { color: inherit; font-size: 0.72rem; font-weight: 500 }
+.swing.held { background: #fff0c2 }
+
+@media (prefers-reduced-motion: reduce) {
+  .pips .lit, .result { animation: none }
 }

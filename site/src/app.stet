@@ -1,8 +1,17 @@
+import ./controls { Controls }
+import ./hud
 import ./stage { Stage }
 
 view Page() {
   <main class="game dark">
-    <h1 class="sr-only">"Skip It to the Green"</h1>
-    <div class="stage"><Stage/></div>
+    <div class="stage">
+      <Stage/>
+      <header class="hud">
+        <hud.HoleTitle/>
+        <div class="corner"><hud.SkipCount/></div>
+      </header>
+      <hud.Report/>
+    </div>
+    <Controls/>
   </main>
 }

@@ -1,7 +1,78 @@
-import test_tabs { css, open_tab }
+import test_tabs { BrowserTab, css, wait }
+import ./course { hole }
+import ./draw/camera { Camera }
+import ./playing { open_game, result, set_launch, settings, skip_count }
+import ./vector { Spot }
 
 with test_tabs
 
-test "the page has its name" {
-  expect open_tab("/").texts(css("h1")) == ["Skip It to the Green"]
+fn pixel_of(tab: BrowserTab, spot: Spot) -> (F64, F64) {
+  box = tab.bounding_box(css("#pond"))
+  pixel = Camera.framing(hole(1).layout, box.width, box.height).project_flat(spot)
+  (pixel.x, pixel.y)
+}
+
+fn point_to(tab: BrowserTab, spot: Spot) {
+  (x, y) = pixel_of(tab, spot)
+  tab.point_at(css("#pond"), x, y)
+}
+
+test "the first swing skips and falls short, and the skips are counted as they happen" {
+  tab = open_game()
+  expect skip_count(tab) == "0 skips, 3 needed"
+  tab.click("Swing")
+
+  // The first two contacts come at about 0.65 and 1.3 seconds, at the pace of play.
+  wait(1s)
+  expect skip_count(tab) == "1 skip, 3 needed" and tab.count(css(".result")) == 0
+  expect result(tab) == ["Sank after 7 skips", "It was down to 5.0 m/s, and a skip needs 5.5."]
+  expect skip_count(tab) == "7 skips, 3 needed" and tab.count(css(".pips .lit")) == 7
+}
+
+test "a normal shot hits the branches" {
+  tab = open_game()
+  set_launch(tab, 25, 150, 200, 1000)
+  expect settings(tab) == ["2.5° right", "15.0°", "20.0 m/s", "1,000 rpm"]
+  tab.click("Swing")
+  expect result(tab)[0] == "Hit the branches"
+}
+
+test "a ball that gets there with too few skips doesn't count" {
+  tab = open_game()
+  set_launch(tab, -20, 10, 180, 5000)
+  tab.click("Swing")
+  expect result(tab)
+    == ["That doesn't count", "It got there with 2 of the 3 skips that this hole needs."]
+}
+
+test "a second click doesn't start the shot again" {
+  tab = open_game()
+  tab.click("Swing")
+  wait(1s)
+  tab.fire_event("Swing", "click")
+  expect skip_count(tab) == "1 skip, 3 needed"
+}
+
+test "dragging on the water aims, and moving without a press doesn't" {
+  tab = open_game()
+  point_to(tab, Spot { x: 6.0, y: -1.0 })
+  expect settings(tab)[0] == "straight"
+  tab.pointer_down()
+  expect settings(tab)[0] == "9.5° right"
+  point_to(tab, Spot { x: 7.0, y: 1.0 })
+  tab.pointer_up()
+  point_to(tab, Spot { x: 5.0 })
+  expect settings(tab)[0] == "8.1° left" and 70 < (tab.value("Loft").to_int() else 0) < 80
+}
+
+test "holding Swing waits for the release, and sliding off calls it off" {
+  tab = open_game()
+  tab.hover("Swing")
+  tab.pointer_down()
+  wait(2s)
+  expect tab.is_visible("let go to hit") and skip_count(tab) == "0 skips, 3 needed"
+  point_to(tab, Spot { x: 7.0 })
+  tab.pointer_up()
+  wait(2s)
+  expect tab.is_visible("hold to slow time") and skip_count(tab) == "0 skips, 3 needed"
 }

@@ -1,9 +1,42 @@
 // The state of the game, and all that a player can do to it.
+import ./aiming
 import ./course { HoleNumber }
+import ./launch { Launch }
 import ./play { Play }
+import ./vector { Spot }
 
 pub var number: HoleNumber = 1
 pub var play = Play(course.hole(1))
+pub var next_launch = Launch {}
+
+// This is none unless Swing is being held, and then it grows from 0 to 1.
+pub var backswing: F64? = none
+
+pub live forecast = if @play.is_ball_out() { none } else { some(@play.forecast(@next_launch)) }
+pub live landing = aiming.landing(@next_launch)
+
+pub fn set_launch(launch: Launch) { @next_launch = launch }
+pub fn aim_at(target: Spot) { @next_launch = aiming.aimed_at(@next_launch, target) }
+
+pub fn begin_backswing() {
+  if @backswing is none and not @play.is_ball_out() { @backswing = 0.0 }
+}
+
+pub fn cancel_backswing() { @backswing = none }
+
+pub fn swing() {
+  @backswing = none
+  @play.swing(@next_launch)
+}
+
+// How fast the pond's clock runs. It's slow in the backswing, so that a wave can be picked, and in
+// flight, so that the skips can be seen.
+fn tempo() -> F64 {
+  if @backswing is not none { return 0.25 }
+  shot = @play.shot else return 1.0
+  last_contact = shot.contacts().last()?.time else shot.start
+  if @play.now < last_contact { 0.6 } else { 1.0 }
+}
 
 // The pond's clock counts whole milliseconds, so the rest of one is carried to the next frame.
 task keep_time {
@@ -12,9 +45,19 @@ task keep_time {
     now = await Window.next_frame()
 
     // A hidden tab gets no frames, so a long gap counts as a short one.
-    owed += min(now - last_frame, 100.0)
+    elapsed = min(now - last_frame, 250.0)
     last_frame = now
+    owed += elapsed * tempo()
     @play.advance(owed.to_int_clamped(0, 1000))
     owed -= owed.floor()
+    @backswing = @backswing.map(raised => min(raised + elapsed / 300.0, 1.0))
+  }
+}
+
+// A key that's let go in another window is never reported.
+task drop_club_on_blur {
+  loop {
+    await Window.wait_for(["blur"])
+    cancel_backswing()
   }
 }

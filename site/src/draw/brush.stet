@@ -11,13 +11,16 @@ pub const gold = "#ffd35c"
 pub const coral = "#ff7a66"
 pub const mint = "#8df0b8"
 
-// Sizes a canvas for a picture of this many CSS pixels, and returns how many of its own make one.
-pub fn fit(canvas: HTMLCanvasElement, width: F64, height: F64) -> F64 {
+// Sizes a canvas for a picture of this many CSS pixels, in which its pen then draws.
+pub fn fit(canvas: HTMLCanvasElement, width: F64, height: F64) {
   density = min(window.device_pixel_ratio, 2.0)
   canvas.width = (width * density).round()
   canvas.height = (height * density).round()
   pen_of(canvas).scale(density, density)
-  density
+}
+
+pub fn size_of(canvas: HTMLCanvasElement) -> (F64, F64) {
+  (F64(max(canvas.client_width, 1)), F64(max(canvas.client_height, 1)))
 }
 
 pub fn pen_of(canvas: HTMLCanvasElement) -> Pen {

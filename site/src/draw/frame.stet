@@ -1,17 +1,64 @@
 // One frame of the game, from the back to the front.
 import browser
+import ../layout { tee_height, tee_radius }
 import ../play { Play }
+import ../shot { Shot }
+import ../vector { Point, Spot }
+import ./actors
 import ./brush { Pen }
+import ./guides
 import ./props
 import ./scene { Scene }
 
-pub fn draw(pen: Pen, view: Scene, play: Play) {
-  layout = play.hole.layout
+// What the player is setting up. `backswing` runs from 0 to 1.
+pub data Setup { forecast: Shot, landing: Spot, backswing: F64 }
+
+// There's no setup while a ball is out.
+pub fn draw(pen: Pen, view: Scene, play: Play, setup: Setup?) {
+  camera = view.camera
   view.draw_pond(pen, play.pond.surface(play.now))
-  for obstacle in reverse layout.obstacles {
-    props.draw_obstacle(pen, view.camera, view.light, obstacle)
+  draw_solids(pen, view, play)
+  props.draw_flag(pen, camera, play.hole.layout.cup, F64(play.now) / 1000.0)
+  for ripple in play.pond.ripples { actors.draw_spray(pen, camera, ripple, play.now) }
+  view.draw_leaves(pen)
+
+  actors.draw_golfer(pen, camera, view.light, club_angle(play, setup?.backswing else 0.0))
+  if play.pebble is some(pebble) { actors.draw_pebble(pen, camera, pebble, play.now) }
+  if play.shot is some(shot) { actors.draw_track(pen, camera, shot, play.now) }
+  if setup is some(next) {
+    actors.draw_ball(pen, camera, Point { z: tee_height }, tee_height)
+    guides.draw_landing(pen, camera, next.landing)
+    guides.draw_forecast(pen, camera, next.forecast)
+  }
+}
+
+// Draws the obstacles, and the latest ball in its place among them.
+fn draw_solids(pen: Pen, view: Scene, play: Play) {
+  ball = ball_in_sight(play)
+  for is_front in [false, true] {
+    if is_front and ball is some(place) {
+      floor = if place.spot().length() < tee_radius { tee_height } else { 0.0 }
+      actors.draw_ball(pen, view.camera, place, floor)
+    }
+
+    for obstacle in reverse play.hole.layout.obstacles {
+      if props.is_in_front(view.camera, obstacle, ball else Point {}) == is_front {
+        props.draw_obstacle(pen, view.camera, view.light, obstacle)
+      }
+    }
+  }
+}
+
+fn ball_in_sight(play: Play) -> Point? {
+  shot = try play.shot
+  if play.is_ball_out() or shot.ending == :stopped { shot.place_at(play.now) } else { none }
+}
+
+// The golfer holds the follow-through for as long as the ball is out.
+fn club_angle(play: Play, backswing: F64) -> F64 {
+  if play.is_ball_out() and play.shot is some(shot) {
+    return 150.0 * min(F64(play.now - shot.start) / 140.0, 1.0).sqrt()
   }
 
-  props.draw_flag(pen, view.camera, layout.cup, F64(play.now) / 1000.0)
-  view.draw_leaves(pen)
+  -140.0 * backswing
 }

@@ -34,6 +34,9 @@ pub fn Scene.new(camera: Camera, layout: Layout, light: Light) -> Scene {
   landscape.draw_sky(land, camera, layout, light)
   landscape.draw_ground(land, camera, layout, light)
   draw_plants(land, camera, layout, light)
+  for obstacle in layout.obstacles {
+    if obstacle is :bough(x, _) { willow.draw_shade(land, camera, x) }
+  }
 
   leaves = new_layer(camera)
   draw_boughs(leaves, camera, layout, light)
@@ -45,9 +48,11 @@ pub fn Scene.new(camera: Camera, layout: Layout, light: Light) -> Scene {
 fn draw_reflection(pen: Pen, mirrored: Camera, layout: Layout, light: Light) {
   landscape.draw_sky(pen, mirrored, layout, light)
   draw_plants(pen, mirrored, layout, light)
-  pen.global_alpha = 0.55
   draw_boughs(pen, mirrored, layout, light)
-  pen.global_alpha = 1.0
+
+  // A wash of sky quiets the trees' reflections, which would otherwise hide the ripples.
+  pen.fill_style = light.zenith.css(opacity: 0.62)
+  pen.fill_rect(0, 0, mirrored.width, mirrored.height)
   for obstacle in layout.obstacles { props.draw_obstacle(pen, mirrored, light, obstacle) }
 }
 
@@ -68,7 +73,7 @@ fn draw_boughs(pen: Pen, camera: Camera, layout: Layout, light: Light) {
 
 fn new_layer(camera: Camera) -> Pen {
   canvas = document.create_element("canvas")
-  _ = brush.fit(canvas, camera.width, camera.height)
+  brush.fit(canvas, camera.width, camera.height)
   brush.pen_of(canvas)
 }
 

@@ -88,6 +88,19 @@ pub fn draw_bough(pen: Pen, camera: Camera, light: Light, x: F64, clearance: F64
   }
 }
 
+// The dappled shade below a bough shows where it crosses the pond.
+pub fn draw_shade(pen: Pen, camera: Camera, x: F64) {
+  var rng = random.new(7)
+  for _ in 0..120 {
+    spot = Spot { x: x + between(edit rng, -0.3, 0.3), y: between(edit rng, bough_tip, bank) }
+    brush.fill(
+      pen,
+      brush.circle(camera, spot, between(edit rng, 0.08, 0.22)),
+      "rgb(6 36 40 / 0.07)",
+    )
+  }
+}
+
 fn draw_strand(pen: Pen, camera: Camera, edit rng: Rng, top: Point, bottom: F64, color: Str) {
   brush.stroke(
     pen,

@@ -1,0 +1,99 @@
+// The sliders and buttons below the pond.
+import ./game
+import ./launch { Launch }
+import ./words
+
+fn tenths(count: Int) -> F64 { F64(count) / 10.0 }
+
+fn aim_text(aim: Int) -> Text {
+  if aim == 0 { return "straight" }
+  "{words.degrees(tenths(aim.abs()))} {if aim < 0 { "left" } else { "right" }}"
+}
+
+pub view Controls() {
+  live set = game.next_launch
+
+  <section class="controls" aria-label="Your shot">
+    <div class="sliders">
+      <Slider
+        name="Aim"
+        shown={aim_text(@set.aim)}
+        amount={@set.aim}
+        least={-launch.widest_aim}
+        most={launch.widest_aim}
+        on.slide={game.set_launch(Launch { ..@set, aim: value })}
+      />
+      <Slider
+        name="Loft"
+        shown={words.degrees(tenths(@set.loft))}
+        amount={@set.loft}
+        least={0}
+        most={launch.highest_loft}
+        on.slide={game.set_launch(Launch { ..@set, loft: value })}
+      />
+      <Slider
+        name="Speed"
+        shown={words.pace(tenths(@set.speed))}
+        amount={@set.speed}
+        least={launch.least_speed}
+        most={launch.most_speed}
+        on.slide={game.set_launch(Launch { ..@set, speed: value })}
+      />
+      <Slider
+        name="Backspin"
+        shown="{@set.spin.with_commas()} rpm"
+        amount={@set.spin}
+        least={launch.least_spin}
+        most={launch.most_spin}
+        step={100}
+        on.slide={game.set_launch(Launch { ..@set, spin: value })}
+      />
+    </div>
+    <div class="actions">
+      <SwingButton/>
+    </div>
+  </section>
+}
+
+view Slider(
+  name: Str,
+  shown: Str,
+  amount: Int,
+  least: Int,
+  most: Int,
+  step: Int = 1,
+  on.slide: Int,
+) {
+  <label class="slider">
+    <span>{name} <b>{shown}</b></span>
+    <input
+      type="range"
+      aria-label={name}
+      aria-valuetext={shown}
+      min={least}
+      max={most}
+      step={step}
+      value={amount}
+      on.input={on.slide(value)}
+    />
+  </label>
+}
+
+// A press starts the backswing, and the click that ends it hits the ball. Sliding off calls it off.
+view SwingButton() {
+  <button
+    class="swing"
+    class.held={game.backswing is not none}
+    aria-label="Swing"
+    aria-disabled={game.play.is_ball_out()}
+    on.pointerdown={if event.button == 0 { game.begin_backswing() }}
+    on.pointerleave={game.cancel_backswing()}
+    on.pointercancel={game.cancel_backswing()}
+    on.click={game.swing()}
+  >
+    "Swing"
+    <small>
+      if game.backswing is none { "hold to slow time" } else { "let go to hit" }
+    </small>
+  </button>
+}

@@ -1,0 +1,40 @@
+// The marks that help the player to aim.
+import browser
+import ../layout { ball_radius }
+import ../shot { Shot }
+import ../vector { Point, Spot }
+import ./brush { Pen }
+import ./camera { Camera }
+
+// The dotted line is white as far as the first contact, and gold for the bounce. It's red if the
+// ball would be stopped on the way.
+pub fn draw_forecast(pen: Pen, camera: Camera, forecast: Shot) {
+  is_stopped = forecast.knock is not none or forecast.ending == :sank
+  bounce = forecast.contacts().first()?.time
+  for time in forecast.start + 40..forecast.end() by 20 {
+    place = forecast.place_at(time)
+    is_past_bounce = bounce is some(bounced) and time > bounced
+    color = if is_stopped and (is_past_bounce or forecast.skips() == 0) {
+      brush.coral
+    } else if is_past_bounce {
+      brush.gold
+    } else {
+      "white"
+    }
+
+    shadow = camera.project_flat(place.spot())
+    pixel = camera.project(place + Point { z: ball_radius })
+    brush.dot(pen, shadow.x, shadow.y, 1.2, "rgb(4 24 30 / 0.3)")
+    brush.dot(pen, pixel.x, pixel.y, 3.0, "rgb(4 24 30 / 0.35)")
+    brush.dot(pen, pixel.x, pixel.y, 2.0, color)
+  }
+
+  end = camera.project(forecast.last_place() + Point { z: ball_radius })
+  if is_stopped { brush.label(pen, "✕", end.x, end.y, 16.0, brush.coral) }
+}
+
+pub fn draw_landing(pen: Pen, camera: Camera, landing: Spot) {
+  ring = brush.circle(camera, landing, 0.45)
+  brush.stroke(pen, ring, 5.0, "rgb(4 24 30 / 0.35)")
+  brush.stroke(pen, ring, 2.5, brush.gold)
+}

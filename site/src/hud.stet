@@ -1,0 +1,40 @@
+// What's written over the pond: the hole, the skips so far and how the last shot ended.
+import ./game
+import ./words
+
+pub view HoleTitle() {
+  <hgroup class="hole glass">
+    <h1>"Skip It to the Green"</h1>
+    <h2>"{game.number}. {game.play.hole.name}"</h2>
+    <p>{game.play.hole.lesson}</p>
+  </hgroup>
+}
+
+pub view SkipCount() {
+  live needed = game.play.hole.skips_needed
+  live skips = game.play.shot?.skips_by(game.play.now) else 0
+
+  <div class="skips glass">
+    <span class="pips" aria-hidden="true">
+      for i in 0..max(@needed, @skips) {
+        <i class.lit={i < @skips} class.spare={i >= @needed}></i>
+      }
+    </span>
+    <span id="skip-count">"{@skips.with_noun("skip", "skips")}, {@needed} needed"</span>
+  </div>
+}
+
+pub view Report() {
+  live outcome = game.play.outcome()
+
+  <div class="report" role="status">
+    if @outcome is some(ended) and game.play.shot is some(shot) {
+      <div class="result glass" class.made={ended is :made(_)}>
+        <div>
+          <h3>{words.headline(shot, ended)}</h3>
+          <p>{words.detail(shot, ended, game.play.hole)}</p>
+        </div>
+      </div>
+    }
+  </div>
+}

@@ -1,0 +1,57 @@
+// What the page says about a contact or a shot.
+import ./contact { Impact, slowest_skip }
+import ./course { Hole }
+import ./outcome { Outcome }
+import ./shot { Shot }
+
+pub fn degrees(angle: F64) -> Text { "{angle.to_fixed(1)}°" }
+pub fn pace(speed: F64) -> Text { "{speed.to_fixed(1)} m/s" }
+
+pub fn signed_degrees(angle: F64) -> Text {
+  size = degrees(angle.abs())
+  if size == "0.0°" { size } else if angle > 0.0 { "+{size}" } else { "−{size}" }
+}
+
+// A figure and its limit, with enough decimals to tell them apart.
+fn compared(figure: F64, limit: F64) -> (Text, Text) {
+  places = [1, 2, 3].first_where(it => figure.to_fixed(it) != limit.to_fixed(it)) else 4
+  (figure.to_fixed(places), limit.to_fixed(places))
+}
+
+// Why a contact held or sank.
+pub fn reason(impact: Impact) -> Text {
+  (speed, slowest) = compared(impact.speed, slowest_skip)
+  (angle, steepest) = compared(impact.angle(), impact.steepest_skip())
+  match impact.verdict() {
+    :held => "It met the water at {angle}°, within the {steepest}° that its backspin allows, and {speed} m/s was above the {slowest} that a skip needs."
+    :too_slow => "It was down to {speed} m/s, and a skip needs {slowest}."
+    :too_steep => "It met the water at {angle}°, and its backspin allows only {steepest}°."
+  }
+}
+
+pub fn headline(shot: Shot, outcome: Outcome) -> Text {
+  skips = shot.skips().with_noun("skip", "skips")
+  match outcome {
+    :made(3) => "In the cup, with {skips}!"
+    :made(2) => "Inside the ring, with {skips}!"
+    :made(_) => "On the green, with {skips}!"
+    :too_few_skips => "That doesn't count"
+    :missed_green => "Missed the green"
+    :sank if shot.knock is some(knock) => "Hit the {knock.obstacle.name()}"
+    :sank => if shot.skips() == 0 { "Straight in" } else { "Sank after {skips}" }
+  }
+}
+
+pub fn detail(shot: Shot, outcome: Outcome, hole: Hole) -> Text {
+  gap = shot.last_place().spot().distance_to(hole.layout.cup).to_fixed(1)
+  match outcome {
+    :made(3) => "There's no better way across."
+    :made(_) | :missed_green => "It stopped {gap} m from the cup."
+    :too_few_skips =>
+      "It got there with {shot.skips()} of the {hole.skips_needed} skips that this hole needs."
+    :sank => {
+      why = reason(shot.contacts()[shot.contacts().size - 1].impact())
+      if shot.knock is not none { "That knocked it down. {why}" } else { why }
+    }
+  }
+}

@@ -1,0 +1,32 @@
+import ./course { hole }
+import ./launch { Launch }
+import ./water { Pond }
+
+test "the reason gives the figure that decided, and its limit" {
+  expect reason(Impact { speed: 12.0, descent: 15.0, ramp: 6.0, spin: 3000.0 })
+    == "It met the water at 21.0°, and its backspin allows only 19.0°."
+  expect reason(Impact { speed: 12.0, descent: 15.0, ramp: -2.0, spin: 1000.0 })
+    == "It met the water at 13.0°, within the 15.0° that its backspin allows, and 12.0 m/s was above the 5.5 that a skip needs."
+}
+
+test "a near miss isn't rounded up to its limit" {
+  expect reason(Impact { speed: 5.48, descent: 7.0, spin: 1000.0 })
+    == "It was down to 5.48 m/s, and a skip needs 5.50."
+}
+
+expect [2.34, -0.04, -1.0].map(signed_degrees) == ["+2.3°", "0.0°", "−1.0°"]
+
+fn told(number: course.HoleNumber, launch: Launch) -> Text {
+  played = hole(number)
+  shot = Shot.played(played.layout, Pond {}, launch, 0)
+  result = outcome.judge(shot, played.layout, played.skips_needed)
+  "{headline(shot, result)} / {detail(shot, result, played)}"
+}
+
+expect told(1, Launch { speed: 200, loft: 160 })
+  .starts_with("Hit the branches / That knocked it down. It met")
+
+expect told(3, Launch {}).starts_with("Hit the log / ")
+
+expect told(2, Launch { aim: 40, speed: 160, loft: 0 })
+  == "That doesn't count / It got there with 4 of the 6 skips that this hole needs."
