@@ -112,9 +112,8 @@ fn Ring.profile(self, distance: F64) -> (F64, F64) {
   envelope = 6.75 * behind * (1.0 - behind) * (1.0 - behind)
   envelope_rise = -6.75 * (1.0 - behind) * (1.0 - 3.0 * behind) / @width
 
-  phase = tau * crests * behind
-  wave = phase.sin()
-  wave_rise = -tau * crests / @width * phase.cos()
+  wave = sine(crests * behind)
+  wave_rise = -crests / @width * sine_rise(crests * behind)
 
   reach = distance * distance + core_radius * core_radius
   core = distance * distance / reach
@@ -126,17 +125,31 @@ fn Ring.profile(self, distance: F64) -> (F64, F64) {
 
 // The breeze makes two faint trains of waves that cross. The ball feels even these.
 fn Surface.ruffle(self, spot: Spot) -> Water {
-  first = 2.3 * spot.x + 6.1 * spot.y + 2.2 * @seconds
-  second = -3.7 * spot.x + 8.3 * spot.y + 2.9 * @seconds
+  first = 0.37 * spot.x + 0.97 * spot.y + 0.35 * @seconds
+  second = -0.59 * spot.x + 1.32 * spot.y + 0.46 * @seconds
   size = @breeze * 0.0003
-  (first_rise, second_rise) = (size * first.cos(), size * second.cos())
+  (first_rise, second_rise) = (size * sine_rise(first), size * sine_rise(second))
   Water {
-    height: size * (first.sin() + second.sin()),
+    height: size * (sine(first) + sine(second)),
     slope: Spot {
-      x: 2.3 * first_rise - 3.7 * second_rise,
-      y: 6.1 * first_rise + 8.3 * second_rise,
+      x: 0.37 * first_rise - 0.59 * second_rise,
+      y: 0.97 * first_rise + 1.32 * second_rise,
     },
   }
+}
+
+// Each frame needs a million or so sines, so this polynomial stands in for the real one.
+fn sine(turns: F64) -> F64 {
+  x = 1.0 - 2.0 * (turns - turns.floor())
+  square = x * x
+  x * (3.14 + square * (-5.137 + square * (2.43 - square * 0.433)))
+}
+
+// This is the polynomial's own derivative, so that the slopes are exactly those of the heights.
+fn sine_rise(turns: F64) -> F64 {
+  x = 1.0 - 2.0 * (turns - turns.floor())
+  square = x * x
+  -2.0 * (3.14 + square * (-3.0 * 5.137 + square * (5.0 * 2.43 - square * 7.0 * 0.433)))
 }
 
 // How many degrees the water rises in a direction.

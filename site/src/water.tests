@@ -54,3 +54,8 @@ test "settling drops only what can't be seen again" (now: Age, later: Age, x: De
   expect settled.ripples.size == (if now < 5500 { 2 } else if now < 9000 { 1 } else { 0 })
   expect settled.surface(now + later).at(spot(x, 0)) == pond.surface(now + later).at(spot(x, 0))
 }
+
+test "the quick sine is within a thousandth of the real one" (thousandths: i16) {
+  turns = F64(thousandths) / 1000.0
+  expect sine(turns).is_near((turns * tau).sin(), 0.001)
+}
