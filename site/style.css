@@ -43,6 +43,8 @@ h2, h3 { font-family: var(--serif) }
   cursor: crosshair;
 }
 
+#pond.grab { cursor: grab }
+
 .hud {
   position: absolute;
   inset: 0 0 auto;

@@ -76,3 +76,54 @@ test "holding Swing waits for the release, and sliding off calls it off" {
   wait(2s)
   expect tab.is_visible("hold to slow time") and skip_count(tab) == "0 skips, 3 needed"
 }
+
+test "Space is held for the backswing, and Escape calls it off" {
+  tab = open_game()
+  tab.click("Throw pebble")
+  tab.key_down("space")
+  expect tab.is_visible("let go to hit")
+  tab.press("escape")
+  tab.key_repeat("space")
+  tab.key_up("space")
+  wait(12s)
+  expect skip_count(tab) == "0 skips, 3 needed" and tab.count(css(".result")) == 0
+  tab.press("space")
+  expect result(tab)[0] == "Sank after 7 skips"
+}
+
+test "the arrows aim and stop at the limits, but a slider keeps its own" {
+  tab = open_game()
+  for key in ["left", "left", "down", "down", "down", "down", "down"] { tab.press(key) }
+  expect settings(tab)[..2] == ["1.0° left", "0.0°"]
+  tab.press_in("Speed", "right")
+  expect settings(tab)[..3] == ["1.0° left", "0.0°", "12.6 m/s"]
+}
+
+fn brightness(tab: BrowserTab, spot: Spot) -> Int {
+  (x, y) = pixel_of(tab, spot)
+  color = tab.color_at(css("#pond"), x, y)
+  color.r + color.g + color.b
+}
+
+test "a pebble's waves spread from where its target was dragged" {
+  tab = open_game()
+  point_to(tab, Spot { x: 8.0, y: -2.0 })
+  tab.pointer_down()
+  point_to(tab, Spot { x: 14.0, y: -3.0 })
+  point_to(tab, Spot { x: 14.0, y: -8.0 })
+  tab.pointer_up()
+  expect settings(tab)[0] == "straight"
+
+  (near, far) = (Spot { x: 12.5, y: -3.0 }, Spot { x: 8.0, y: -3.5 })
+  (near_calm, far_calm) = (brightness(tab, near), brightness(tab, far))
+  tab.press("p")
+  expect tab.is_disabled("Throw pebble")
+  var near_change = 0, far_change = 0
+  for _ in 0..15 {
+    wait(200ms)
+    near_change = max(near_change, (brightness(tab, near) - near_calm).abs())
+    far_change = max(far_change, (brightness(tab, far) - far_calm).abs())
+  }
+
+  expect near_change > 100 and far_change < 40 and tab.is_enabled("Throw pebble")
+}

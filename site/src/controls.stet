@@ -1,4 +1,5 @@
 // The sliders and buttons below the pond.
+import icons { Icon }
 import ./game
 import ./launch { Launch }
 import ./words
@@ -50,6 +51,10 @@ pub view Controls() {
       />
     </div>
     <div class="actions">
+      <button aria-disabled={not game.play.can_throw()} on.click={game.throw_pebble()}>
+        <Icon name={icons.waves}/>
+        if game.play.hole.has_pebbles { "Throw pebble" } else { "No pebbles" }
+      </button>
       <SwingButton/>
     </div>
   </section>
@@ -75,6 +80,7 @@ view Slider(
       step={step}
       value={amount}
       on.input={on.slide(value)}
+      on.keydown={if event.key.starts_with("Arrow") { event.stop_propagation() }}
     />
   </label>
 }

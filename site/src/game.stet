@@ -8,6 +8,7 @@ import ./vector { Spot }
 pub var number: HoleNumber = 1
 pub var play = Play(course.hole(1))
 pub var next_launch = Launch {}
+pub var pebble_target = Spot { x: 8.0, y: -2.0 }
 
 // This is none unless Swing is being held, and then it grows from 0 to 1.
 pub var backswing: F64? = none
@@ -17,6 +18,21 @@ pub live landing = aiming.landing(@next_launch)
 
 pub fn set_launch(launch: Launch) { @next_launch = launch }
 pub fn aim_at(target: Spot) { @next_launch = aiming.aimed_at(@next_launch, target) }
+
+pub fn nudge_launch(aim: Int, loft: Int) { @next_launch = @next_launch.nudged(aim, loft) }
+
+// The target stays where it was if a pebble couldn't land at the new place.
+pub fn move_pebble_target(target: Spot) {
+  if @play.hole.layout.is_open_water(target) { @pebble_target = target }
+}
+
+// A step that ends on a log or a rock goes on to the water beyond it.
+pub fn nudge_pebble_target(step: Spot) {
+  spots = List.filled_by(8, i => @pebble_target + step * F64(i + 1))
+  @pebble_target = spots.first_where(spot => @play.hole.layout.is_open_water(spot)) else return
+}
+
+pub fn throw_pebble() { @play.throw_pebble(@pebble_target) }
 
 pub fn begin_backswing() {
   if @backswing is none and not @play.is_ball_out() { @backswing = 0.0 }

@@ -20,3 +20,11 @@ pub data Launch { aim: Aim = 0, loft: Loft = 20, speed: Speed = 125, spin: Spin 
 pub fn Launch.motion(self) -> Point {
   velocity(F64(@speed) / 10.0, F64(-@aim) / 10.0, F64(@loft) / 10.0)
 }
+
+pub fn Launch.nudged(self, aim: Int, loft: Int) -> Launch {
+  Launch {
+    ..self,
+    aim: (@aim + aim).clamp(-widest_aim, widest_aim),
+    loft: (@loft + loft).clamp(0, highest_loft),
+  }
+}

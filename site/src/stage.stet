@@ -7,32 +7,53 @@ import ./draw/light
 import ./draw/scene { Scene }
 import ./game
 
-pub view Stage() {
-  // This is the pointer that's dragging, so that a second finger can't take over.
-  var dragger: Int? = none
+// A press this many pixels from the pebble's target takes hold of it.
+const grab_radius = 28.0
 
-  fn drag(event: PointerEvent) {
-    if @dragger != event.id { return }
-    camera = Camera.framing(game.play.hole.layout, event.width, event.height)
-    game.aim_at(camera.spot_under(event.x, event.y))
+// A drag belongs to one pointer, so that a second finger can't take it over.
+data Drag { pointer: Int, moves_pebble: Bool }
+
+fn camera_for(event: PointerEvent) -> Camera {
+  Camera.framing(game.play.hole.layout, event.width, event.height)
+}
+
+fn is_on_pebble(event: PointerEvent) -> Bool {
+  target = camera_for(event).project_flat(game.pebble_target)
+  game.play.hole.has_pebbles and (target.x - event.x).hypot(target.y - event.y) <= grab_radius
+}
+
+pub view Stage() {
+  var drag: Drag? = none
+  var is_over_pebble = false
+
+  fn press(event: PointerEvent) {
+    if event.button != 0 or @drag is not none { return }
+    @drag = Drag { pointer: event.id, moves_pebble: is_on_pebble(event) }
+    if not is_on_pebble(event) { follow(event) }
   }
 
-  fn drop(event: PointerEvent) {
-    if @dragger == event.id { @dragger = none }
+  fn follow(event: PointerEvent) {
+    @is_over_pebble = is_on_pebble(event)
+    held = @drag else return
+    if held.pointer != event.id { return }
+    spot = camera_for(event).spot_under(event.x, event.y)
+    if held.moves_pebble { game.move_pebble_target(spot) } else { game.aim_at(spot) }
+  }
+
+  fn release(event: PointerEvent) {
+    if @drag?.pointer == event.id { @drag = none }
   }
 
   <canvas
     id="pond"
+    class.grab={@is_over_pebble}
     role="img"
     aria-label="The pond, with the tee and the green"
     on.mount={await paint(element)}
-    on.pointerdown={
-      if event.button == 0 and @dragger is none { @dragger = event.id }
-      drag(event)
-    }
-    on.pointermove={drag(event)}
-    on.pointerup={drop(event)}
-    on.pointercancel={drop(event)}
+    on.pointerdown={press(event)}
+    on.pointermove={follow(event)}
+    on.pointerup={release(event)}
+    on.pointercancel={release(event)}
   ></canvas>
 }
 
@@ -52,5 +73,10 @@ fn paint(canvas: HTMLCanvasElement) {
 }
 
 fn setup() -> Setup? {
-  Setup { forecast: try game.forecast, landing: game.landing, backswing: game.backswing else 0.0 }
+  Setup {
+    forecast: try game.forecast,
+    landing: game.landing,
+    pebble_target: game.pebble_target,
+    backswing: game.backswing else 0.0,
+  }
 }

@@ -11,7 +11,7 @@ import ./props
 import ./scene { Scene }
 
 // What the player is setting up. `backswing` runs from 0 to 1.
-pub data Setup { forecast: Shot, landing: Spot, backswing: F64 }
+pub data Setup { forecast: Shot, landing: Spot, pebble_target: Spot, backswing: F64 }
 
 // There's no setup while a ball is out.
 pub fn draw(pen: Pen, view: Scene, play: Play, setup: Setup?) {
@@ -27,6 +27,7 @@ pub fn draw(pen: Pen, view: Scene, play: Play, setup: Setup?) {
   if play.shot is some(shot) { actors.draw_track(pen, camera, shot, play.now) }
   if setup is some(next) {
     actors.draw_ball(pen, camera, Point { z: tee_height }, tee_height)
+    if play.hole.has_pebbles { guides.draw_pebble_target(pen, camera, next.pebble_target) }
     guides.draw_landing(pen, camera, next.landing)
     guides.draw_forecast(pen, camera, next.forecast)
   }

@@ -38,3 +38,13 @@ pub fn draw_landing(pen: Pen, camera: Camera, landing: Spot) {
   brush.stroke(pen, ring, 5.0, "rgb(4 24 30 / 0.35)")
   brush.stroke(pen, ring, 2.5, brush.gold)
 }
+
+pub fn draw_pebble_target(pen: Pen, camera: Camera, target: Spot) {
+  pixel = camera.project_flat(target)
+  pen.set_line_dash([4.0, 5.0])
+  brush.stroke(pen, brush.circle(camera, target, 0.45), 2.0, "white")
+  pen.set_line_dash(List<F64>())
+  brush.oval(pen, pixel.x, pixel.y, 5.5, 4.0, "rgb(4 24 30 / 0.6)")
+  brush.oval(pen, pixel.x, pixel.y - 0.5, 4.5, 3.0, "#e6e0d2")
+  brush.label(pen, "pebble", pixel.x, pixel.y + 0.25 * pixel.scale + 10.0, 12.0, "white")
+}

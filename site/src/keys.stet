@@ -1,0 +1,47 @@
+// The keyboard.
+import widgets/shortcuts { Command }
+import ./game
+import ./vector { Spot }
+
+pub type Order = aim(right: Int, up: Int) | move_pebble(Spot) | throw | cancel
+
+pub const commands: List<Command<Order>> = [
+  Command { id: :aim(-5, 0), label: "Aim left", keys: "left" },
+  Command { id: :aim(5, 0), label: "Aim right", keys: "right" },
+  Command { id: :aim(0, 5), label: "More loft", keys: "up" },
+  Command { id: :aim(0, -5), label: "Less loft", keys: "down" },
+  Command { id: :move_pebble(Spot { y: 0.5 }), label: "Pebble to the left", keys: "a" },
+  Command { id: :move_pebble(Spot { y: -0.5 }), label: "Pebble to the right", keys: "d" },
+  Command { id: :move_pebble(Spot { x: 0.5 }), label: "Pebble farther", keys: "w" },
+  Command { id: :move_pebble(Spot { x: -0.5 }), label: "Pebble nearer", keys: "s" },
+  Command { id: :throw, label: "Throw the pebble", keys: "p" },
+  Command { id: :cancel, label: "Call off the swing", keys: "escape" },
+]
+
+var listener = shortcuts.Listener()
+
+// Space is held, so it isn't an ordinary shortcut. It swings even while a button has the focus.
+pub fn press(event: KeyEvent) {
+  if event.key == " " {
+    event.prevent_default()
+    if not event.repeat { game.begin_backswing() }
+  } else if @listener.press(event, commands) is some(order) {
+    obey(order)
+  }
+}
+
+pub fn release(event: KeyEvent) {
+  if event.key == " " and game.backswing is not none {
+    event.prevent_default()
+    game.swing()
+  }
+}
+
+fn obey(order: Order) {
+  match order {
+    :aim(right, up) => game.nudge_launch(right, up)
+    :move_pebble(step) => game.nudge_pebble_target(step)
+    :throw => game.throw_pebble()
+    :cancel => game.cancel_backswing()
+  }
+}
