@@ -30,6 +30,13 @@ h2, h3 { font-family: var(--serif) }
   box-shadow: 0 4px 18px rgb(0 0 0 / 0.2);
 }
 
+.gold { border: 0; background: var(--gold); color: var(--ink); font-weight: 700 }
+.gold:hover { background: #ffdf85 }
+
+.stars { font-size: 1.15rem; line-height: 1; white-space: nowrap }
+.stars i { color: rgb(255 255 255 / 0.2); font-style: normal }
+.stars .lit { color: var(--gold) }
+
 /* The pond, and what lies over it. */
 
 .stage { position: relative; overflow: hidden; user-select: none; -webkit-user-select: none }
@@ -65,6 +72,10 @@ h2, h3 { font-family: var(--serif) }
 
 .corner { display: flex; gap: 0.5rem }
 
+.menu { display: flex; gap: 0.5rem }
+.menu button { height: 2.6rem; border: 0; color: white }
+.menu button:hover { background: var(--ink) }
+
 .skips { display: flex; align-items: center; gap: 0.7rem; height: 2.6rem; padding: 0 0.9rem; font-weight: 600; white-space: nowrap }
 .pips { display: flex; gap: 0.28rem }
 .pips i { width: 0.8rem; height: 0.8rem; border: 2px solid var(--gold); border-radius: 50% }
@@ -77,6 +88,9 @@ h2, h3 { font-family: var(--serif) }
 .result h3 { margin: 0; color: var(--coral); font-size: 1.2rem }
 .result.made h3 { color: var(--gold) }
 .result p { margin: 0.1rem 0 0; color: #dcebe8; font-size: 0.875rem; line-height: 1.35 }
+
+.result .stars { font-size: 1.6rem }
+.choices { display: flex; flex: none; flex-direction: column; gap: 0.4rem }
 
 @keyframes pop { from { scale: 1.9 } }
 @keyframes rise { from { opacity: 0; translate: 0 0.6rem } }
@@ -96,17 +110,22 @@ h2, h3 { font-family: var(--serif) }
 
 .swing {
   width: 9.5rem;
-  border: 0;
-  background: var(--gold);
-  color: var(--ink);
   font-size: 1.15rem;
-  font-weight: 700;
   line-height: 1.1;
   touch-action: none;
 }
 
 .swing small { color: inherit; font-size: 0.72rem; font-weight: 500 }
 .swing.held { background: #fff0c2 }
+
+/* The panels. */
+
+dialog { --background: #0e282e; --card: #0e282e; --popover: #0e282e; background: #0e282e; color: white }
+dialog header { display: flex; align-items: start; justify-content: space-between; gap: 1rem }
+dialog h2 { margin: 0; font-size: 1.5rem }
+
+.scorecard { width: 34rem }
+.scorecard [aria-current="true"] { color: var(--gold); font-weight: 700 }
 
 @media (prefers-reduced-motion: reduce) {
   .pips .lit, .result { animation: none }

@@ -1,6 +1,8 @@
 import ./controls { Controls }
+import ./game
 import ./hud
 import ./keys
+import ./scorecard { Scorecard }
 import ./stage { Stage }
 
 view Page() {
@@ -9,10 +11,14 @@ view Page() {
       <Stage/>
       <header class="hud">
         <hud.HoleTitle/>
-        <div class="corner"><hud.SkipCount/></div>
+        <div class="corner"><hud.SkipCount/><hud.Menu/></div>
       </header>
       <hud.Report/>
     </div>
     <Controls/>
+    match game.panel {
+      some(:scorecard) => <Scorecard/>
+      none => {}
+    }
   </main>
 }

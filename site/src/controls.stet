@@ -88,7 +88,7 @@ view Slider(
 // A press starts the backswing, and the click that ends it hits the ball. Sliding off calls it off.
 view SwingButton() {
   <button
-    class="swing"
+    class="swing gold"
     class.held={game.backswing is not none}
     aria-label="Swing"
     aria-disabled={game.play.is_ball_out()}

@@ -1,20 +1,49 @@
 // The state of the game, and all that a player can do to it.
+import storage
 import ./aiming
+import ./card { Card }
 import ./course { HoleNumber }
 import ./launch { Launch }
 import ./play { Play }
 import ./vector { Spot }
 
-pub var number: HoleNumber = 1
-pub var play = Play(course.hole(1))
+// The pond stands still while a panel covers it, so no wave is missed.
+pub type Panel = scorecard
+pub var panel: Panel? = none
+
+live saved_card = storage.slot("card", Card())
+pub live scores = @saved_card.value
+
+pub var number: HoleNumber = @scores.first_unfinished() else 1
+pub var play = Play(course.hole(@number))
 pub var next_launch = Launch {}
-pub var pebble_target = Spot { x: 8.0, y: -2.0 }
+pub var pebble_target = course.hole(@number).tip.pebble
 
 // This is none unless Swing is being held, and then it grows from 0 to 1.
 pub var backswing: F64? = none
 
 pub live forecast = if @play.is_ball_out() { none } else { some(@play.forecast(@next_launch)) }
 pub live landing = aiming.landing(@next_launch)
+
+pub fn open_panel(opened: Panel) {
+  cancel_backswing()
+  @panel = opened
+}
+
+pub fn close_panel() { @panel = none }
+
+pub fn go_to(hole: HoleNumber) {
+  @number = hole
+  @play = Play(course.hole(hole))
+  @pebble_target = @play.hole.tip.pebble
+  cancel_backswing()
+  close_panel()
+}
+
+// After the last hole comes the scorecard.
+pub fn go_on() {
+  if HoleNumber.of(@number + 1) is some(next) { go_to(next) } else { open_panel(:scorecard) }
+}
 
 pub fn set_launch(launch: Launch) { @next_launch = launch }
 pub fn aim_at(target: Spot) { @next_launch = aiming.aimed_at(@next_launch, target) }
@@ -54,8 +83,21 @@ fn tempo() -> F64 {
   if @play.now < last_contact { 0.6 } else { 1.0 }
 }
 
+fn advance(milliseconds: Size) {
+  was_ball_out = @play.is_ball_out()
+  @play.advance(milliseconds)
+  if was_ball_out and @play.outcome() is some(:made(_)) { record() }
+}
+
+fn record() {
+  (hole, shot) = (@number, @play.shot else return)
+  @saved_card.change(it => it.record(hole, shot))
+}
+
 // The pond's clock counts whole milliseconds, so the rest of one is carried to the next frame.
 task keep_time {
+  run while @panel is none
+
   var last_frame = await Window.next_frame(), owed = 0.0
   loop {
     now = await Window.next_frame()
@@ -64,7 +106,7 @@ task keep_time {
     elapsed = min(now - last_frame, 250.0)
     last_frame = now
     owed += elapsed * tempo()
-    @play.advance(owed.to_int_clamped(0, 1000))
+    advance(owed.to_int_clamped(0, 1000))
     owed -= owed.floor()
     @backswing = @backswing.map(raised => min(raised + elapsed / 300.0, 1.0))
   }

@@ -1,5 +1,8 @@
 // What's written over the pond: the hole, the skips so far and how the last shot ended.
+import icons { Icon }
+import ./course { hole_count }
 import ./game
+import ./scorecard { StarRow }
 import ./words
 
 pub view HoleTitle() {
@@ -31,10 +34,27 @@ pub view Report() {
     if @outcome is some(ended) and game.play.shot is some(shot) {
       <div class="result glass" class.made={ended is :made(_)}>
         <div>
+          if ended is :made(stars) { <StarRow count={stars}/> }
           <h3>{words.headline(shot, ended)}</h3>
           <p>{words.detail(shot, ended, game.play.hole)}</p>
+        </div>
+        <div class="choices">
+          if ended is :made(_) {
+            <button class="gold" on.click={game.go_on()}>
+              if game.number < hole_count { "Next hole" } else { "See your card" }
+            </button>
+          }
         </div>
       </div>
     }
   </div>
+}
+
+pub view Menu() {
+  <nav class="menu" aria-label="Game">
+    <button class="glass" on.click={game.open_panel(:scorecard)}>
+      <Icon name={icons.flag}/>
+      "Holes"
+    </button>
+  </nav>
 }
