@@ -30,6 +30,9 @@ h2, h3 { font-family: var(--serif) }
   box-shadow: 0 4px 18px rgb(0 0 0 / 0.2);
 }
 
+button:not(.gold, .link, .glass) { border-color: rgb(255 255 255 / 0.12); background: #1c4149; color: white }
+button:not(.gold, .link, .glass):hover { background: #25525b }
+
 .gold { border: 0; background: var(--gold); color: var(--ink); font-weight: 700 }
 .gold:hover { background: #ffdf85 }
 
@@ -123,6 +126,17 @@ h2, h3 { font-family: var(--serif) }
 dialog { --background: #0e282e; --card: #0e282e; --popover: #0e282e; background: #0e282e; color: white }
 dialog header { display: flex; align-items: start; justify-content: space-between; gap: 1rem }
 dialog h2 { margin: 0; font-size: 1.5rem }
+
+.replay { width: 54rem; max-width: calc(100vw - 1rem); gap: 0.7rem }
+.film { display: grid; flex: none; overflow: hidden; border-radius: 10px }
+.film canvas { width: 100%; min-width: 0 }
+#profile { height: 4.5rem }
+#closeup { height: clamp(8.5rem, 24vw, 13.5rem) }
+.transport { display: flex; align-items: center; gap: 0.8rem; white-space: nowrap }
+.transport input { flex: 1; min-width: 0 }
+
+.contacts { max-height: max(7rem, 100dvh - 32rem) }
+.contacts :is(tr, td, th, button) { height: 1.8rem; min-height: 0; padding-block: 0 }
 
 .scorecard { width: 34rem }
 .scorecard [aria-current="true"] { color: var(--gold); font-weight: 700 }

@@ -2,6 +2,7 @@ import ./controls { Controls }
 import ./game
 import ./hud
 import ./keys
+import ./replay { Replay }
 import ./scorecard { Scorecard }
 import ./stage { Stage }
 
@@ -18,6 +19,7 @@ view Page() {
     <Controls/>
     match game.panel {
       some(:scorecard) => <Scorecard/>
+      some(:replay) => if game.play.shot is some(shot) { <Replay shot={shot}/> }
       none => {}
     }
   </main>

@@ -8,7 +8,7 @@ import ./play { Play }
 import ./vector { Spot }
 
 // The pond stands still while a panel covers it, so no wave is missed.
-pub type Panel = scorecard
+pub type Panel = scorecard | replay
 pub var panel: Panel? = none
 
 live saved_card = storage.slot("card", Card())
@@ -28,6 +28,13 @@ pub live landing = aiming.landing(@next_launch)
 pub fn open_panel(opened: Panel) {
   cancel_backswing()
   @panel = opened
+}
+
+pub live can_replay =
+  not @play.is_ball_out() and @play.shot is some(shot) and shot.contacts().size > 0
+
+pub fn open_replay() {
+  if @can_replay { open_panel(:replay) }
 }
 
 pub fn close_panel() { @panel = none }

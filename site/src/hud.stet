@@ -44,6 +44,9 @@ pub view Report() {
               if game.number < hole_count { "Next hole" } else { "See your card" }
             </button>
           }
+          if game.can_replay {
+            <button on.click={game.open_replay()}><Icon name={icons.zoom_in}/>"Replay"</button>
+          }
         </div>
       </div>
     }

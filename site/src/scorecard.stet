@@ -6,7 +6,7 @@ import ./card
 import ./course { HoleNumber, hole_count }
 import ./game
 
-data Line { hole: HoleNumber, needed: Int, skips: Int, stars: Int }
+data Line { hole: HoleNumber, name: Text, needed: Int, skips: Int, stars: Int }
 Line is fields.Fields
 
 pub view StarRow(count: Int) {
@@ -18,13 +18,14 @@ pub view StarRow(count: Int) {
 pub view Scorecard() {
   live lines = card.hole_numbers().map(hole => Line {
     hole,
+    name: "{hole}. {course.hole(hole).name}",
     needed: course.hole(hole).skips_needed,
     skips: game.scores.best(hole)?.skips else 0,
     stars: game.scores.stars_on(hole),
   })
 
   live columns = [
-    data_table.column("hole", "Hole", sortable: false),
+    data_table.column("name", "Hole", sortable: false),
     data_table.column("needed", "Needs", sortable: false, numeric: true),
     data_table.column("skips", "Most skips", sortable: false, numeric: true),
     data_table.column("stars", "Stars", sortable: false),
@@ -48,12 +49,12 @@ pub view Scorecard() {
     <data_table.Table table={@table} label="Holes" cards={false}>
       view cell(line, field) {
         match field {
-          "hole" => <button
+          "name" => <button
             class="link"
             aria-current={line.hole == game.number}
             on.click={game.go_to(line.hole)}
           >
-            "{line.hole}. {course.hole(line.hole).name}"
+            {line.name}
           </button>
           "needed" => "{line.needed}"
           "skips" => if line.stars == 0 { "–" } else { "{line.skips}" }

@@ -65,8 +65,12 @@ fn paint(canvas: HTMLCanvasElement) {
     brush.fit(canvas, size.0, size.1)
     view = Scene(Camera.framing(layout, size.0, size.1), layout, light.light_for(number))
     pen = brush.pen_of(canvas)
+
+    // Nothing moves behind a panel, so one picture will do there.
+    var is_painted = false
     while game.number == number and brush.size_of(canvas) == size {
-      frame.draw(pen, view, game.play, setup())
+      if game.panel is none or not is_painted { frame.draw(pen, view, game.play, setup()) }
+      is_painted = true
       _ = await Window.next_frame()
     }
   }

@@ -1,5 +1,5 @@
 // What the page says about a contact or a shot.
-import ./contact { Impact, slowest_skip }
+import ./contact { Impact, Verdict, slowest_skip }
 import ./course { Hole }
 import ./outcome { Outcome }
 import ./shot { Shot }
@@ -16,6 +16,23 @@ pub fn signed_degrees(angle: F64) -> Text {
 fn compared(figure: F64, limit: F64) -> (Text, Text) {
   places = [1, 2, 3].first_where(it => figure.to_fixed(it) != limit.to_fixed(it)) else 4
   (figure.to_fixed(places), limit.to_fixed(places))
+}
+
+pub table verdict(of: Verdict) -> Str {
+  :held      => "held"
+  :too_slow  => "was too slow"
+  :too_steep => "was too steep"
+}
+
+// What a contact did to the ball. A turn of under a degree isn't worth a mention.
+pub fn effect(impact: Impact) -> Text {
+  turn = impact.turn()
+  match impact.verdict() {
+    :too_slow => "Sank: too slow"
+    :too_steep => "Sank: too steep"
+    :held if turn.abs() < 1.0 => "Skipped"
+    :held => "Skipped {degrees(turn.abs())} {if turn > 0.0 { "left" } else { "right" }}"
+  }
 }
 
 // Why a contact held or sank.

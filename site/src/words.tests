@@ -30,3 +30,5 @@ expect told(3, Launch {}).starts_with("Hit the log / ")
 
 expect told(2, Launch { aim: 40, speed: 160, loft: 0 })
   == "That doesn't count / It got there with 4 of the 6 skips that this hole needs."
+
+expect effect(Impact { speed: 12.0, descent: 9.0, bank: 4.0, spin: 1000.0 }) == "Skipped 5.2° right"

@@ -23,6 +23,14 @@ pub fn size_of(canvas: HTMLCanvasElement) -> (F64, F64) {
   (F64(max(canvas.client_width, 1)), F64(max(canvas.client_height, 1)))
 }
 
+// Wipes a canvas and fits it to its place on the page. It returns the pen, the width and the
+// height.
+pub fn prepare(canvas: HTMLCanvasElement) -> (Pen, F64, F64) {
+  (width, height) = size_of(canvas)
+  fit(canvas, width, height)
+  (pen_of(canvas), width, height)
+}
+
 pub fn pen_of(canvas: HTMLCanvasElement) -> Pen {
   pen = canvas.get_context("2d") else panic("the canvas has another kind of context")
   pen.line_cap = :round

@@ -1,0 +1,127 @@
+// A slice through the water along the ball's path, at one contact. Heights and angles are to scale.
+import browser
+import ../contact { Contact }
+import ../layout { ball_radius }
+import ../shot { Shot }
+import ../vector { Point, Spot, heading }
+import ../water { Surface, Time }
+import ../words
+import ./brush { Pen }
+import ./camera { Pixel }
+
+// The contact is in the middle of the canvas, and still water is at the height `water_line`.
+pub data Slice { contact: Contact, width: F64, height: F64, water_line: F64, scale: F64 }
+
+pub fn Slice.new(contact: Contact, width: F64, height: F64) -> Slice {
+  Slice { contact, width, height, water_line: height * 0.76, scale: width / 4.2 }
+}
+
+fn Slice.ahead(self) -> Spot { heading(@contact.motion.spot().degrees()) }
+
+fn Slice.project(self, point: Point) -> Pixel {
+  along = (point.spot() - @contact.place.spot()).dot(@ahead())
+  Pixel { x: @width / 2.0 + along * @scale, y: @water_line - point.z * @scale, scale: @scale }
+}
+
+// The pixel that lies this many meters from the contact, at an angle above the way ahead.
+fn Slice.ray(self, degrees: F64, meters: F64) -> Pixel {
+  way = heading(degrees) * meters
+  @project(@contact.place + (@ahead() * way.x).at_height(way.y))
+}
+
+pub fn Slice.draw_water(self, pen: Pen, surface: Surface) {
+  pen.fill_style = "#12343d"
+  pen.fill_rect(0, 0, @width, @height)
+  top = List.filled_by(141, i => {
+    spot = @contact.place.spot() + @ahead() * ((F64(i) / 140.0 - 0.5) * @width / @scale)
+    @project(spot.at_height(surface.at(spot).height))
+  })
+
+  brush.trace(pen, top)
+  pen.line_to(@width, @height)
+  pen.line_to(0, @height)
+  depths = pen.create_linear_gradient(0, @water_line - 0.1 * @scale, 0, @height)
+  depths.add_color_stop(0, "#3aa6cf")
+  depths.add_color_stop(1, "#176594")
+  pen.fill_style = depths
+  pen.fill()
+  brush.stroke(pen, top, 2.0, "#bfeeff")
+}
+
+// The wedge holds every path that's flat enough to skip, and it tilts with the water.
+pub fn Slice.draw_angles(self, pen: Pen) {
+  impact = @contact.impact()
+  behind = 180.0 + impact.ramp
+  arc = List.filled_by(13, i => @ray(behind - impact.steepest_skip() * F64(i) / 12.0, 1.5))
+  brush.fill(pen, [@ray(0.0, 0.0)] + arc, "rgb(141 240 184 / 0.22)")
+  brush.stroke(pen, [@ray(0.0, 0.0), arc[12]], 1.0, brush.mint)
+  brush.stroke(pen, [@ray(behind, 1.5), @ray(impact.ramp, 0.7)], 1.0, brush.mint)
+
+  color = if impact.verdict() == :held { "white" } else { brush.coral }
+  brush.stroke(pen, [@ray(0.0, 0.0), @ray(180.0 - impact.descent, 1.7)], 2.0, color)
+  if impact.verdict() == :held {
+    pen.set_line_dash([2.0, 6.0])
+    brush.stroke(pen, [@ray(0.0, 0.0), @ray(impact.exit_climb(), 1.9)], 2.0, brush.gold)
+    pen.set_line_dash(List<F64>())
+  }
+}
+
+pub fn Slice.draw_labels(self, pen: Pen) {
+  impact = @contact.impact()
+  size = (@width / 58.0).clamp(11.0, 15.0)
+  path = @ray(180.0 - impact.descent, 1.7)
+  angle_color = if impact.verdict() == :too_steep { brush.coral } else { "white" }
+  brush.label(
+    pen,
+    words.degrees(impact.angle()),
+    path.x - size * 1.6,
+    max(path.y, size),
+    size,
+    angle_color,
+  )
+
+  limit = @ray(180.0 + impact.ramp - impact.steepest_skip(), 1.1)
+  brush.label(
+    pen,
+    "limit {words.degrees(impact.steepest_skip())}",
+    limit.x + size * 2.0,
+    limit.y - size,
+    size,
+    brush.mint,
+  )
+
+  speed_color = if impact.verdict() == :too_slow { brush.coral } else { "white" }
+  facts = "{words.pace(impact.speed)}, on a ramp of {words.signed_degrees(impact.ramp)}"
+  brush.label(pen, facts, @width * 0.56, size * 1.3, size, speed_color)
+}
+
+// A ball that has sunk is shown drifting down.
+pub fn Slice.draw_ball(self, pen: Pen, shot: Shot, time: Time) {
+  sinking = if shot.ending == :sank { F64(max(time - shot.end(), 0)) / 1000.0 } else { 0.0 }
+  drift = (@ahead() * min(@contact.motion.spot().length() * 0.3, 3.0)).at_height(-0.8) * sinking
+  middle = @project(shot.place_at(time) + drift + Point { z: ball_radius })
+  radius = ball_radius * @scale
+  pen.global_alpha = max(1.0 - sinking * 3.0, 0.45)
+  brush.dot(pen, middle.x, middle.y, radius, "#c5d3dc")
+  brush.dot(pen, middle.x + radius * 0.1, middle.y - radius * 0.1, radius * 0.85, "white")
+
+  // The dimples turn backward, though far more slowly than they really would.
+  for dimple in 0..7 {
+    way = heading(F64(dimple) * 360.0 / 7.0 - F64(time) * @contact.spin / 1500.0) * (radius * 0.58)
+    brush.dot(pen, middle.x + way.x, middle.y + way.y, radius * 0.11, "#b3c3ce")
+  }
+
+  pen.global_alpha = 1.0
+}
+
+pub fn Slice.draw_spray(self, pen: Pen, time: Time) {
+  age = F64(time - @contact.time) / 1000.0
+  if age <= 0.0 { return }
+  for drop in 0..26 {
+    vigor = 1.2 + (F64(drop) * 7.3).sin().abs() * (1.5 + @contact.motion.length() * 0.2)
+    pixel = @ray(15.0 + F64(drop) * 4.2, vigor * age)
+    y = pixel.y + 4.9 * age * age * @scale
+    radius = @scale * (0.008 + 0.004 * F64(drop % 3))
+    if y < @water_line { brush.dot(pen, pixel.x, y, radius, "#d8f5ff") }
+  }
+}

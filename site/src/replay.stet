@@ -1,0 +1,160 @@
+// The close-up replay of a shot's contacts.
+import browser
+import fields
+import icons { Icon }
+import extra/data_table
+import widgets/dialog
+import ./draw/brush
+import ./draw/closeup { Slice }
+import ./draw/profile { Strip }
+import ./game
+import ./reel
+import ./shot { Shot }
+import ./words
+
+const frames_a_second = 60.0
+
+pub view Replay(shot: Shot) {
+  var frame = 0
+  var is_playing = true
+  live shown = reel.contact_index(@frame)
+  live last = shot.contacts().size - 1
+
+  task roll {
+    run while @is_playing
+
+    if @frame == reel.last_frame(shot) { @frame = 0 }
+    (first_frame, started) = (@frame, await Window.next_frame())
+    while @frame < reel.last_frame(shot) {
+      elapsed = await Window.next_frame() - started
+      frames = (elapsed * frames_a_second / 1000.0).to_int_clamped(0, reel.last_frame(shot))
+      @frame = min(first_frame + frames, reel.last_frame(shot))
+    }
+
+    @is_playing = false
+  }
+
+  fn stop_at(chosen: Int) {
+    @is_playing = false
+    @frame = chosen
+  }
+
+  fn paint(canvas: HTMLCanvasElement, is_closeup: Bool) {
+    loop {
+      if is_closeup {
+        draw_closeup(canvas, shot, @frame)
+      } else {
+        draw_profile(canvas, shot, @frame)
+      }
+
+      _ = await Window.next_frame()
+    }
+  }
+
+  <dialog.Dialog class="replay dark" aria-label="Replay" on.close={game.close_panel()}>
+    <header>
+      <hgroup>
+        <h2>"The last contact {words.verdict(shot.contacts()[@last].verdict())}"</h2>
+        <p id="last-reason">{words.reason(shot.contacts()[@last].impact())}</p>
+      </hgroup>
+      <button on.click={game.close_panel()}>"Close"</button>
+    </header>
+    <div class="film">
+      <canvas
+        id="profile"
+        role="img"
+        aria-label="The whole shot, from the side"
+        on.mount={await paint(element, false)}
+      ></canvas>
+      <canvas
+        id="closeup"
+        role="img"
+        aria-label="A close-up of contact {@shown + 1}"
+        on.mount={await paint(element, true)}
+      ></canvas>
+    </div>
+    <div class="transport">
+      <button
+        class="icon"
+        aria-label={if @is_playing { "Pause" } else { "Play" }}
+        autofocus
+        on.click={@is_playing = not @is_playing}
+      >
+        <Icon name={if @is_playing { icons.pause } else { icons.play }}/>
+      </button>
+      <input
+        type="range"
+        aria-label="Moment"
+        min="0"
+        max={reel.last_frame(shot)}
+        value={@frame}
+        on.input={stop_at(value)}
+      />
+      <span id="shown">"Contact {@shown + 1} of {@last + 1}"</span>
+    </div>
+    <Contacts shot={shot} shown={@shown} on.choose={stop_at(reel.frame_of_touch(value))}/>
+  </dialog.Dialog>
+}
+
+fn draw_closeup(canvas: HTMLCanvasElement, shot: Shot, frame: Int) {
+  (pen, width, height) = brush.prepare(canvas)
+  time = reel.time_at(shot, frame)
+  slice = Slice(shot.contacts()[reel.contact_index(frame)], width, height)
+  slice.draw_water(pen, shot.wake.pond.surface(time))
+  slice.draw_angles(pen)
+  slice.draw_spray(pen, time)
+  slice.draw_ball(pen, shot, time)
+  slice.draw_labels(pen)
+}
+
+fn draw_profile(canvas: HTMLCanvasElement, shot: Shot, frame: Int) {
+  (pen, width, height) = brush.prepare(canvas)
+  strip = Strip { layout: game.play.hole.layout, width, height }
+  strip.draw(pen, shot, reel.contact_index(frame), reel.time_at(shot, frame))
+}
+
+data Line { index: Int, speed: Text, ramp: Text, angle: Text, limit: Text, result: Text }
+Line is fields.Fields
+
+fn lines_of(shot: Shot) -> List<Line> {
+  List.filled_by(shot.contacts().size, index => {
+    impact = shot.contacts()[index].impact()
+    Line {
+      index,
+      speed: words.pace(impact.speed),
+      ramp: words.signed_degrees(impact.ramp),
+      angle: words.degrees(impact.angle()),
+      limit: words.degrees(impact.steepest_skip()),
+      result: words.effect(impact),
+    }
+  })
+}
+
+view Contacts(shot: Shot, shown: Int, on.choose: Int) {
+  live columns = [
+    data_table.column("index", "#", sortable: false, width: 48),
+    data_table.column("speed", "Speed", sortable: false, numeric: true),
+    data_table.column("ramp", "Ramp", sortable: false, numeric: true),
+    data_table.column("angle", "Angle", sortable: false, numeric: true),
+    data_table.column("limit", "Limit", sortable: false, numeric: true),
+    data_table.column("result", "Result", sortable: false, width: 170),
+  ]
+  live table = data_table.table(lines_of(shot), line => "{line.index}", @columns, is_paged: false)
+
+  <data_table.Table table={@table} label="Contacts" class="contacts" cards={false}>
+    view cell(line, field) {
+      if field == "index" {
+        <button
+          class="link row-link"
+          aria-label="Contact {line.index + 1}"
+          aria-current={line.index == shown}
+          on.click={on.choose(line.index)}
+        >
+          "{line.index + 1}"
+        </button>
+      } else {
+        "{@table.cell_text(line, field)}"
+      }
+    }
+  </data_table.Table>
+}

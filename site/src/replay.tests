@@ -1,0 +1,94 @@
+import test_tabs { BrowserTab, css, wait }
+import ./playing { open_game, result, set_launch }
+
+with test_tabs
+
+fn column(tab: BrowserTab, number: Int) -> List<Text> {
+  tab.texts(css("tbody td:nth-child({number})"))
+}
+
+fn replay_of(aim: Int, loft: Int, speed: Int, spin: Int) -> BrowserTab {
+  tab = open_game()
+  set_launch(tab, aim, loft, speed, spin)
+  tab.click("Swing")
+  _ = result(tab)
+  tab.click("Replay")
+  tab
+}
+
+test "the replay lists every contact, and says why the last sank" {
+  tab = replay_of(0, 0, 100, 4000)
+  expect tab.is_visible("The last contact was too slow")
+  expect tab.texts(css("#last-reason")) == ["It was down to 5.3 m/s, and a skip needs 5.5."]
+
+  // The first contact comes in at 9.9 m/s along and 2.9 down. Each takes a tenth of the backspin.
+  expect column(tab, 2) == ["10.3 m/s", "8.2 m/s", "6.9 m/s", "6.0 m/s", "5.3 m/s"]
+  expect column(tab, 4).map(angle => angle.cut('.').0[..]) == ["16", "12", "10", "9", "8"]
+  expect column(tab, 5) == ["21.0°", "20.2°", "19.5°", "18.8°", "18.2°"]
+  expect column(tab, 6) == ["Skipped", "Skipped", "Skipped", "Skipped", "Sank: too slow"]
+}
+
+test "the replay plays through, stops at a chosen contact, and starts again from its end" {
+  tab = replay_of(0, 0, 100, 4000)
+  wait(3s)
+  expect tab.is_visible("Contact 2 of 5")
+  tab.click("Contact 4")
+  wait(3s)
+  expect tab.is_visible("Contact 4 of 5")
+  tab.click("Play")
+  wait(5s)
+  expect tab.is_visible("Contact 5 of 5")
+  tab.click("Play")
+  wait(1s)
+  expect tab.is_visible("Contact 1 of 5")
+  tab.press("escape")
+  expect tab.count(css("dialog")) == 0
+}
+
+test "the replay says why a last contact held, or was too steep" {
+  held = replay_of(-23, 20, 137, 3000)
+  expect held.is_visible("The last contact held")
+  held.close()
+  steep = replay_of(0, 100, 100, 1000)
+  expect steep.is_visible("The last contact was too steep") and column(steep, 5) == ["15.0°"]
+}
+
+test "there's nothing to replay before a shot, or while the ball is out" {
+  tab = open_game()
+  tab.press("r")
+  tab.click("Swing")
+  wait(1s)
+  tab.press("r")
+  expect tab.count(css("dialog")) == 0
+  _ = result(tab)
+  tab.press("r")
+  expect tab.count(css("dialog")) == 1
+}
+
+// The water's height in the close-up, this many meters past the contact.
+fn water_level(tab: BrowserTab, meters: F64) -> F64 {
+  box = tab.bounding_box(css("#closeup"))
+  scale = box.width / 4.2
+  var y = box.height - 2.0
+  while tab.color_at(css("#closeup"), box.width / 2.0 + meters * scale, y).b > 100 { y -= 1.0 }
+  (box.height * 0.76 - y) / scale
+}
+
+test "the ramp that's drawn under a contact is the one that the ball met" {
+  tab = open_game()
+  tab.click("Holes")
+  tab.click("3. The Log")
+  set_launch(tab, -60, 10, 150, 5000)
+  tab.click("Throw pebble")
+  wait(1800ms)
+  tab.click("Swing")
+  expect result(tab)[0].starts_with("On the green")
+  tab.click("Replay")
+
+  // This is a moment before the touch, so that the ball doesn't hide the water.
+  tab.type("Moment", "30")
+  wait(200ms)
+  rise = water_level(tab, 0.15) - water_level(tab, -0.15)
+  listed = column(tab, 3)[0].replace("°", "").to_float() else 0.0
+  expect listed > 5.0 and (rise / 0.3).atan().to_degrees().is_near(listed, 2.5)
+}
