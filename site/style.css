@@ -85,7 +85,25 @@ button:not(.gold, .link, .glass):hover { background: #25525b }
 .pips .lit { background: var(--gold); animation: pop 0.3s }
 .pips .spare { border-color: var(--mint); background: var(--mint) }
 
-.report { position: absolute; right: 1.1rem; bottom: 0.9rem; max-width: min(30rem, 100% - 2.2rem) }
+.shelf {
+  position: absolute;
+  inset: auto 1.1rem 0.7rem;
+  display: flex;
+  align-items: end;
+  justify-content: end;
+  gap: 0.6rem;
+  pointer-events: none;
+}
+
+.report { max-width: 32rem; pointer-events: auto }
+
+.gauge { flex: none; width: 13rem; overflow: hidden }
+.gauge canvas { display: block; width: 100%; height: 3.8rem }
+.gauge dl { display: grid; grid-template-columns: repeat(3, 1fr); gap: 0; margin: 0; padding: 0.3rem 0.4rem 0.4rem; text-align: center }
+.gauge dl div { display: block }
+.gauge dt { color: var(--pale); font-size: 0.7rem; line-height: 1.2 }
+.gauge dd { margin: 0; font-size: 0.9rem; font-weight: 700; line-height: 1.2 }
+.gauge .bad dd { color: var(--coral) }
 
 .result { display: flex; align-items: center; gap: 1rem; padding: 0.75rem 1rem; animation: rise 0.25s }
 .result h3 { margin: 0; color: var(--coral); font-size: 1.2rem }

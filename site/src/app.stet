@@ -1,5 +1,6 @@
 import ./controls { Controls }
 import ./game
+import ./gauge { Gauge }
 import ./hud
 import ./keys
 import ./replay { Replay }
@@ -14,7 +15,7 @@ view Page() {
         <hud.HoleTitle/>
         <div class="corner"><hud.SkipCount/><hud.Menu/></div>
       </header>
-      <hud.Report/>
+      <div class="shelf"><hud.Report/><Gauge/></div>
     </div>
     <Controls/>
     match game.panel {

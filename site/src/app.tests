@@ -127,3 +127,15 @@ test "a pebble's waves spread from where its target was dragged" {
 
   expect near_change > 100 and far_change < 40 and tab.is_enabled("Throw pebble")
 }
+
+test "the gauge gives the first contact's angle and limit, and warns when it's too steep" {
+  tab = open_game()
+
+  // From 0.5 m up, a level ball at 10 m/s comes down at about 17.3 degrees with little backspin.
+  set_launch(tab, 0, 0, 100, 1000)
+  [ramp, angle, limit] = tab.texts(css(".gauge dd")) else panic("the gauge has three figures")
+  expect ["0.0°", "+0.1°", "−0.1°", "+0.2°", "−0.2°"].has(ramp) and angle.starts_with("17.")
+  expect limit == "15.0°" and tab.count(css(".gauge .bad")) == 1
+  tab.type("Backspin", "4000")
+  expect tab.texts(css(".gauge dd"))[2] == "21.0°" and tab.count(css(".gauge .bad")) == 0
+}

@@ -1,0 +1,44 @@
+// A live slice of the water where the ball would first land, for timing a wave.
+import browser
+import ./draw/brush
+import ./draw/closeup { Slice }
+import ./game
+import ./words
+
+pub view Gauge() {
+  live first = game.forecast?.contacts().first()
+
+  contact = @first else return
+  impact = contact.impact()
+
+  <aside class="gauge glass" aria-label="The first contact, if you swung now">
+    <canvas
+      role="img"
+      aria-label="A slice of the water there"
+      on.mount={await paint(element)}
+    ></canvas>
+    <dl>
+      <div><dt>"Ramp"</dt><dd>{words.signed_degrees(impact.ramp)}</dd></div>
+      <div class.bad={impact.verdict() == :too_steep}>
+        <dt>"Angle"</dt>
+        <dd>{words.degrees(impact.angle())}</dd>
+      </div>
+      <div><dt>"Limit"</dt><dd>{words.degrees(impact.steepest_skip())}</dd></div>
+    </dl>
+  </aside>
+}
+
+fn paint(canvas: HTMLCanvasElement) {
+  loop {
+    if game.forecast?.contacts().first() is some(contact) {
+      (pen, width, height) = brush.prepare(canvas)
+
+      // This is too small for labels, so it's closer in, and has more room for the water.
+      slice = Slice { contact, width, height, water_line: height * 0.7, scale: width / 3.2 }
+      slice.draw_water(pen, game.play.pond.surface(contact.time))
+      slice.draw_angles(pen)
+    }
+
+    _ = await Window.next_frame()
+  }
+}
