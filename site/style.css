@@ -73,6 +73,8 @@ button:not(.gold, .link, .glass):hover { background: #25525b }
 .hole h2 { margin: 0.1rem 0 0.2rem; font-size: 1.55rem; line-height: 1.2 }
 .hole p { margin: 0; color: #dcebe8; font-size: 0.875rem; line-height: 1.35 }
 
+.hole b { color: var(--gold) }
+
 .corner { display: flex; gap: 0.5rem }
 
 .menu { display: flex; gap: 0.5rem }
@@ -84,6 +86,11 @@ button:not(.gold, .link, .glass):hover { background: #25525b }
 .pips i { width: 0.8rem; height: 0.8rem; border: 2px solid var(--gold); border-radius: 50% }
 .pips .lit { background: var(--gold); animation: pop 0.3s }
 .pips .spare { border-color: var(--mint); background: var(--mint) }
+
+.call { position: absolute; top: 1rem; left: 50%; translate: -50%; pointer-events: none }
+.call span { display: block; padding: 0.35rem 1.3rem; font: 700 1.4rem var(--serif); white-space: nowrap }
+.call .ready { color: var(--gold) }
+.call .now { background: var(--gold); color: var(--ink); scale: 1.3 }
 
 .shelf {
   position: absolute;
@@ -128,6 +135,8 @@ button:not(.gold, .link, .glass):hover { background: #25525b }
 
 .actions { display: flex; gap: 0.6rem }
 .actions button { flex-direction: column; gap: 0.1rem; height: 3.6rem; user-select: none; -webkit-user-select: none }
+
+.actions [aria-pressed="true"] { outline: 2px solid var(--gold); outline-offset: -2px }
 
 .swing {
   width: 9.5rem;

@@ -15,6 +15,7 @@ view Page() {
         <hud.HoleTitle/>
         <div class="corner"><hud.SkipCount/><hud.Menu/></div>
       </header>
+      <hud.CaddieCall/>
       <div class="shelf"><hud.Report/><Gauge/></div>
     </div>
     <Controls/>

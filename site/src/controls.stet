@@ -51,6 +51,10 @@ pub view Controls() {
       />
     </div>
     <div class="actions">
+      <button aria-pressed={game.has_caddie} on.click={game.toggle_caddie()}>
+        <Icon name={icons.lightbulb}/>
+        "Caddie"
+      </button>
       <button aria-disabled={not game.play.can_throw()} on.click={game.throw_pebble()}>
         <Icon name={icons.waves}/>
         if game.play.hole.has_pebbles { "Throw pebble" } else { "No pebbles" }

@@ -63,7 +63,7 @@ const holes: [Hole; hole_count] = [
     tip: Tip {
       launch: Launch { aim: -60, loft: 10, speed: 150, spin: 5000 },
       pebble: Spot { x: 6.5, y: 0.5 },
-      advice: "Throw the pebble, hold Swing to slow the water, and let go on my call.",
+      advice: "Throw the pebble. Hold Swing when I say to get ready, and let go on my call.",
     },
   },
   Hole {
@@ -78,7 +78,7 @@ const holes: [Hole; hole_count] = [
     has_pebbles: false,
     tip: Tip {
       launch: Launch { aim: -15, loft: 55, speed: 135, spin: 5000 },
-      advice: "Hold Swing to slow the water, and let go on my call.",
+      advice: "Hold Swing when I say to get ready, and let go on my call.",
     },
   },
   Hole {

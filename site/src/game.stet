@@ -1,6 +1,7 @@
 // The state of the game, and all that a player can do to it.
 import storage
 import ./aiming
+import ./caddie
 import ./card { Card }
 import ./course { HoleNumber }
 import ./launch { Launch }
@@ -22,6 +23,9 @@ pub var pebble_target = course.hole(@number).tip.pebble
 // This is none unless Swing is being held, and then it grows from 0 to 1.
 pub var backswing: F64? = none
 
+pub var has_caddie = false
+
+pub live caddie_call = if @has_caddie { some(caddie.call(@play, @next_launch)) } else { none }
 pub live forecast = if @play.is_ball_out() { none } else { some(@play.forecast(@next_launch)) }
 pub live landing = aiming.landing(@next_launch)
 
@@ -43,6 +47,7 @@ pub fn go_to(hole: HoleNumber) {
   @number = hole
   @play = Play(course.hole(hole))
   @pebble_target = @play.hole.tip.pebble
+  @has_caddie = false
   cancel_backswing()
   close_panel()
 }
@@ -50,6 +55,15 @@ pub fn go_to(hole: HoleNumber) {
 // After the last hole comes the scorecard.
 pub fn go_on() {
   if HoleNumber.of(@number + 1) is some(next) { go_to(next) } else { open_panel(:scorecard) }
+}
+
+// The caddie sets up the shot on arriving, and the player may then change it.
+pub fn toggle_caddie() {
+  @has_caddie = not @has_caddie
+  if @has_caddie {
+    @next_launch = @play.hole.tip.launch
+    @pebble_target = @play.hole.tip.pebble
+  }
 }
 
 pub fn set_launch(launch: Launch) { @next_launch = launch }

@@ -9,7 +9,11 @@ pub view HoleTitle() {
   <hgroup class="hole glass">
     <h1>"Skip It to the Green"</h1>
     <h2>"{game.number}. {game.play.hole.name}"</h2>
-    <p>{game.play.hole.lesson}</p>
+    if game.has_caddie {
+      <p><b>"Caddie: "</b>{game.play.hole.tip.advice}</p>
+    } else {
+      <p>{game.play.hole.lesson}</p>
+    }
   </hgroup>
 }
 
@@ -60,4 +64,12 @@ pub view Menu() {
       "Holes"
     </button>
   </nav>
+}
+
+pub view CaddieCall() {
+  <div class="call" role="status">
+    if not game.play.is_ball_out() and game.caddie_call is some(call) {
+      <span class="glass {call.name}">{call.text}</span>
+    }
+  </div>
 }

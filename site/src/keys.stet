@@ -3,7 +3,7 @@ import widgets/shortcuts { Command }
 import ./game
 import ./vector { Spot }
 
-pub type Order = aim(right: Int, up: Int) | move_pebble(Spot) | throw | replay | cancel
+pub type Order = aim(right: Int, up: Int) | move_pebble(Spot) | throw | replay | caddie | cancel
 
 pub const commands: List<Command<Order>> = [
   Command { id: :aim(-5, 0), label: "Aim left", keys: "left" },
@@ -16,6 +16,7 @@ pub const commands: List<Command<Order>> = [
   Command { id: :move_pebble(Spot { x: -0.5 }), label: "Pebble nearer", keys: "s" },
   Command { id: :throw, label: "Throw the pebble", keys: "p" },
   Command { id: :replay, label: "Replay the last shot", keys: "r" },
+  Command { id: :caddie, label: "Call or dismiss the caddie", keys: "c" },
   Command { id: :cancel, label: "Call off the swing", keys: "escape" },
 ]
 
@@ -44,6 +45,7 @@ fn obey(order: Order) {
     :move_pebble(step) => game.nudge_pebble_target(step)
     :throw => game.throw_pebble()
     :replay => game.open_replay()
+    :caddie => game.toggle_caddie()
     :cancel => game.cancel_backswing()
   }
 }

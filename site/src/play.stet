@@ -51,9 +51,9 @@ pub fn Play.forecast(self, launch: Launch) -> Shot {
   Shot.forecast(@hole.layout, @pond, launch, @now)
 }
 
-// Whether a swing at this moment would finish the hole.
-pub fn Play.would_make(self, launch: Launch) -> Bool {
-  @judge(Shot.played(@hole.layout, @pond, launch, @now)) is :made(_)
+// Whether a swing at this moment, or `delay` milliseconds later, would finish the hole.
+pub fn Play.would_make(self, launch: Launch, delay: Int = 0) -> Bool {
+  @judge(Shot.played(@hole.layout, @pond, launch, @now + delay)) is :made(_)
 }
 
 pub fn Play.can_throw(self) -> Bool {
