@@ -79,6 +79,7 @@ button:not(.gold, .link, .glass):hover { background: #25525b }
 
 .menu { display: flex; gap: 0.5rem }
 .menu button { height: 2.6rem; border: 0; color: white }
+.menu .icon { width: 2.6rem }
 .menu button:hover { background: var(--ink) }
 
 .skips { display: flex; align-items: center; gap: 0.7rem; height: 2.6rem; padding: 0 0.9rem; font-weight: 600; white-space: nowrap }

@@ -139,3 +139,10 @@ test "the gauge gives the first contact's angle and limit, and warns when it's t
   tab.type("Backspin", "4000")
   expect tab.texts(css(".gauge dd"))[2] == "21.0°" and tab.count(css(".gauge .bad")) == 0
 }
+
+test "the sound stays off after a reload" {
+  tab = open_game()
+  tab.click("Turn sound off")
+  tab.reload()
+  expect tab.is_visible("Turn sound on")
+}

@@ -4,8 +4,10 @@ import ./aiming
 import ./caddie
 import ./card { Card }
 import ./course { HoleNumber }
+import ./cues
 import ./launch { Launch }
 import ./play { Play }
+import ./sounds
 import ./vector { Spot }
 
 // The pond stands still while a panel covers it, so no wave is missed.
@@ -92,6 +94,7 @@ pub fn cancel_backswing() { @backswing = none }
 
 pub fn swing() {
   @backswing = none
+  if not @play.is_ball_out() { sounds.play(:swing) }
   @play.swing(@next_launch)
 }
 
@@ -108,6 +111,7 @@ fn advance(milliseconds: Size) {
   was_ball_out = @play.is_ball_out()
   @play.advance(milliseconds)
   if was_ball_out and @play.outcome() is some(:made(_)) { record() }
+  for cue in cues.since(@play, @play.now - milliseconds) { sounds.play(cue) }
 }
 
 fn record() {

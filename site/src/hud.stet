@@ -3,6 +3,7 @@ import icons { Icon }
 import ./course { hole_count }
 import ./game
 import ./scorecard { StarRow }
+import ./sounds
 import ./words
 
 pub view HoleTitle() {
@@ -62,6 +63,13 @@ pub view Menu() {
     <button class="glass" on.click={game.open_panel(:scorecard)}>
       <Icon name={icons.flag}/>
       "Holes"
+    </button>
+    <button
+      class="glass icon"
+      aria-label={if sounds.is_muted { "Turn sound on" } else { "Turn sound off" }}
+      on.click={sounds.toggle()}
+    >
+      <Icon name={if sounds.is_muted { icons.volume_x } else { icons.volume_2 }}/>
     </button>
   </nav>
 }

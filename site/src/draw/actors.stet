@@ -139,3 +139,28 @@ pub fn draw_pebble(pen: Pen, camera: Camera, pebble: Ripple, now: Time) {
     turn: along * 9.0,
   )
 }
+
+// Confetti bursts from the cup, with more of it for more stars.
+pub fn draw_confetti(pen: Pen, camera: Camera, cup: Spot, stars: Int, seconds: F64) {
+  if seconds > 2.4 { return }
+  spread = 1.0 - (-3.0 * seconds).exp()
+  pen.global_alpha = min((2.4 - seconds) * 2.0, 1.0)
+  for piece in 0..stars * 30 {
+    seed = F64(piece)
+    spot = cup + heading(seed * 137.5) * (2.4 * spread * (seed * 1.7).sin().abs())
+    height = spread * (3.2 + 1.3 * (seed * 5.1).sin()) - 0.9 * seconds
+    pixel = camera.project(spot.at_height(max(height, 0.0)))
+    color = [brush.gold, brush.coral, brush.mint, "white"][piece % 4]
+    brush.oval(
+      pen,
+      pixel.x,
+      pixel.y,
+      0.1 * pixel.scale,
+      0.045 * pixel.scale,
+      color,
+      turn: seed + seconds * 7.0,
+    )
+  }
+
+  pen.global_alpha = 1.0
+}

@@ -24,7 +24,19 @@ pub fn draw(pen: Pen, view: Scene, play: Play, setup: Setup?) {
 
   actors.draw_golfer(pen, camera, view.light, club_angle(play, setup?.backswing else 0.0))
   if play.pebble is some(pebble) { actors.draw_pebble(pen, camera, pebble, play.now) }
-  if play.shot is some(shot) { actors.draw_track(pen, camera, shot, play.now) }
+  if play.shot is some(shot) {
+    actors.draw_track(pen, camera, shot, play.now)
+    if play.outcome() is some(:made(stars)) {
+      actors.draw_confetti(
+        pen,
+        camera,
+        play.hole.layout.cup,
+        stars,
+        F64(play.now - shot.end()) / 1000.0,
+      )
+    }
+  }
+
   if setup is some(next) {
     actors.draw_ball(pen, camera, Point { z: tee_height }, tee_height)
     if play.hole.has_pebbles { guides.draw_pebble_target(pen, camera, next.pebble_target) }
