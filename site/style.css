@@ -88,8 +88,7 @@ button:not(.gold, .link, .glass):hover { background: #25525b }
 .pips .lit { background: var(--gold); animation: pop 0.3s }
 .pips .spare { border-color: var(--mint); background: var(--mint) }
 
-.call { position: absolute; top: 1rem; left: 50%; translate: -50%; pointer-events: none }
-.call span { display: block; padding: 0.35rem 1.3rem; font: 700 1.4rem var(--serif); white-space: nowrap }
+.call span { display: inline-block; margin-top: 0.5rem; transform-origin: left; padding: 0.35rem 1.3rem; font: 700 1.4rem var(--serif); white-space: nowrap }
 .call .ready { color: var(--gold) }
 .call .now { background: var(--gold); color: var(--ink); scale: 1.3 }
 
@@ -113,7 +112,7 @@ button:not(.gold, .link, .glass):hover { background: #25525b }
 .gauge dd { margin: 0; font-size: 0.9rem; font-weight: 700; line-height: 1.2 }
 .gauge .bad dd { color: var(--coral) }
 
-.result { display: flex; align-items: center; gap: 1rem; padding: 0.75rem 1rem; animation: rise 0.25s }
+.result { display: flex; align-items: center; justify-content: space-between; gap: 1rem; padding: 0.75rem 1rem; animation: rise 0.25s }
 .result h3 { margin: 0; color: var(--coral); font-size: 1.2rem }
 .result.made h3 { color: var(--gold) }
 .result p { margin: 0.1rem 0 0; color: #dcebe8; font-size: 0.875rem; line-height: 1.35 }
@@ -152,7 +151,7 @@ button:not(.gold, .link, .glass):hover { background: #25525b }
 /* The panels. */
 
 dialog { --background: #0e282e; --card: #0e282e; --popover: #0e282e; background: #0e282e; color: white }
-dialog header { display: flex; align-items: start; justify-content: space-between; gap: 1rem }
+dialog header { display: flex; flex-wrap: nowrap; align-items: start; justify-content: space-between; gap: 1rem }
 dialog h2 { margin: 0; font-size: 1.5rem }
 
 .replay { width: 54rem; max-width: calc(100vw - 1rem); gap: 0.7rem }
@@ -166,8 +165,59 @@ dialog h2 { margin: 0; font-size: 1.5rem }
 .contacts { max-height: max(7rem, 100dvh - 32rem) }
 .contacts :is(tr, td, th, button) { height: 1.8rem; min-height: 0; padding-block: 0 }
 
+.help { width: 46rem }
+.help .columns { --gap: 2rem }
+.help ul { display: grid; align-content: start; gap: 0.8rem; margin: 0; padding: 0; list-style: none }
+.help b { color: var(--gold) }
+
 .scorecard { width: 34rem }
 .scorecard [aria-current="true"] { color: var(--gold); font-weight: 700 }
+
+/* A narrow screen stacks the controls, and shrinks what covers the pond. */
+
+@media (max-width: 62rem) {
+  .sliders { grid-template-columns: repeat(2, minmax(0, 1fr)); row-gap: 0 }
+  .corner { flex-direction: column-reverse; align-items: end }
+}
+
+@media (max-width: 40rem) {
+  .hud { flex-direction: column-reverse; align-items: stretch; gap: 0.4rem; padding: 0.5rem }
+  .corner { flex-direction: row; justify-content: space-between; font-size: 0.85rem }
+  .pips { display: none }
+  .hole { max-width: none; padding: 0.45rem 0.75rem 0.55rem }
+  .hole h1 { font-size: 0.6rem }
+  .hole h2 { margin: 0; font-size: 1.15rem }
+  .hole p { font-size: 0.8rem }
+
+  .shelf { inset: auto 0.5rem 0.4rem }
+  .shelf:has(.result) .gauge, .gauge canvas { display: none }
+  .gauge { width: 10.5rem }
+  .report { flex: 1 }
+  .result { padding: 0.5rem 0.75rem }
+  .result h3 { font-size: 1.05rem }
+  .result p { font-size: 0.8rem }
+
+  .controls { flex-direction: column; align-items: stretch; gap: 0.4rem; padding: 0.6rem 0.8rem 0.8rem }
+  .sliders { column-gap: 1.1rem }
+  .swing { flex: 1; width: auto }
+
+  .replay, .scorecard { padding-inline: 0.9rem }
+  .contacts :is(td, th) { padding-inline: 0.25rem; font-size: 0.75rem }
+}
+
+/* A phone on its side has little height to spare. */
+
+@media (max-height: 30rem) {
+  .game { grid-template-rows: minmax(10rem, 1fr) auto }
+  .hud { padding: 0.4rem }
+  .hole { max-width: 20rem; padding: 0.3rem 0.7rem }
+  .hole h1, .gauge canvas { display: none }
+  .hole h2 { margin: 0; font-size: 1rem }
+  .hole p { font-size: 0.72rem }
+  .corner { flex-direction: row }
+  .controls { gap: 1rem; padding: 0.3rem 0.8rem }
+  .slider { gap: 0 }
+}
 
 @media (prefers-reduced-motion: reduce) {
   .pips .lit, .result { animation: none }

@@ -1,6 +1,7 @@
 import ./controls { Controls }
 import ./game
 import ./gauge { Gauge }
+import ./help { Help }
 import ./hud
 import ./keys
 import ./replay { Replay }
@@ -12,16 +13,16 @@ view Page() {
     <div class="stage">
       <Stage/>
       <header class="hud">
-        <hud.HoleTitle/>
+        <div><hud.HoleTitle/><hud.CaddieCall/></div>
         <div class="corner"><hud.SkipCount/><hud.Menu/></div>
       </header>
-      <hud.CaddieCall/>
       <div class="shelf"><hud.Report/><Gauge/></div>
     </div>
     <Controls/>
     match game.panel {
       some(:scorecard) => <Scorecard/>
       some(:replay) => if game.play.shot is some(shot) { <Replay shot={shot}/> }
+      some(:help) => <Help/>
       none => {}
     }
   </main>

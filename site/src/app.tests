@@ -146,3 +146,20 @@ test "the sound stays off after a reload" {
   tab.reload()
   expect tab.is_visible("Turn sound on")
 }
+
+test "the help opens, and keys don't reach the game behind it" {
+  tab = open_game()
+  tab.click("How to play")
+  tab.press("left")
+  expect tab.is_visible("Throw the pebble") and settings(tab)[0] == "straight"
+}
+
+test "the controls fit on a phone, either way up" {
+  tab = open_game()
+  for (width, height) in [(360, 700), (780, 360)] {
+    tab.resize(width, height)
+    swing = tab.bounding_box("Swing")
+    expect not tab.overflows_horizontally(css("html"))
+    expect swing.x + swing.width <= F64(width) and swing.y + swing.height <= F64(height)
+  }
+}

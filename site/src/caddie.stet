@@ -3,7 +3,7 @@ import ./launch { Launch }
 import ./play { Play }
 
 pub table Call | text: Str {
-  wait         | "Wait…"
+  wait         | "Not yet"
   ready        | "Get ready…"
   now          | "Now!"
 }

@@ -71,6 +71,9 @@ pub view Menu() {
     >
       <Icon name={if sounds.is_muted { icons.volume_x } else { icons.volume_2 }}/>
     </button>
+    <button class="glass icon" aria-label="How to play" on.click={game.open_panel(:help)}>
+      <Icon name={icons.circle_help}/>
+    </button>
   </nav>
 }
 

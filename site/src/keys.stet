@@ -3,7 +3,14 @@ import widgets/shortcuts { Command }
 import ./game
 import ./vector { Spot }
 
-pub type Order = aim(right: Int, up: Int) | move_pebble(Spot) | throw | replay | caddie | cancel
+pub type Order =
+  | aim(right: Int, up: Int)
+  | move_pebble(Spot)
+  | throw
+  | replay
+  | caddie
+  | help
+  | cancel
 
 pub const commands: List<Command<Order>> = [
   Command { id: :aim(-5, 0), label: "Aim left", keys: "left" },
@@ -17,6 +24,7 @@ pub const commands: List<Command<Order>> = [
   Command { id: :throw, label: "Throw the pebble", keys: "p" },
   Command { id: :replay, label: "Replay the last shot", keys: "r" },
   Command { id: :caddie, label: "Call or dismiss the caddie", keys: "c" },
+  Command { id: :help, label: "How to play", keys: "?" },
   Command { id: :cancel, label: "Call off the swing", keys: "escape" },
 ]
 
@@ -46,6 +54,7 @@ fn obey(order: Order) {
     :throw => game.throw_pebble()
     :replay => game.open_replay()
     :caddie => game.toggle_caddie()
+    :help => game.open_panel(:help)
     :cancel => game.cancel_backswing()
   }
 }

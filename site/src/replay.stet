@@ -132,14 +132,19 @@ fn lines_of(shot: Shot) -> List<Line> {
 
 view Contacts(shot: Shot, shown: Int, on.choose: Int) {
   live columns = [
-    data_table.column("index", "#", sortable: false, width: 48),
+    data_table.column("index", "#", sortable: false),
     data_table.column("speed", "Speed", sortable: false, numeric: true),
     data_table.column("ramp", "Ramp", sortable: false, numeric: true),
     data_table.column("angle", "Angle", sortable: false, numeric: true),
     data_table.column("limit", "Limit", sortable: false, numeric: true),
-    data_table.column("result", "Result", sortable: false, width: 170),
+    data_table.column("result", "Result", sortable: false),
   ]
-  live table = data_table.table(lines_of(shot), line => "{line.index}", @columns, is_paged: false)
+  live table = data_table.table(
+    lines_of(shot),
+    line => "{line.index}",
+    @columns,
+    query: data_table.Query { page_size: 100 },
+  )
 
   <data_table.Table table={@table} label="Contacts" class="contacts" cards={false}>
     view cell(line, field) {

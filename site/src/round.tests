@@ -39,7 +39,7 @@ test "the caddie never calls a swing at the log on flat water" {
   tab.click("Holes")
   tab.click("3. The Log")
   tab.press("c")
-  expect not becomes_true(3s, () => call(tab) != "Wait…")
+  expect not becomes_true(3s, () => call(tab) != "Not yet")
   tab.press("space")
   expect result(tab)[0] == "Hit the log"
 }

@@ -1,0 +1,39 @@
+// How to play.
+import widgets/dialog
+import widgets/shortcuts
+import ./game
+import ./keys
+
+pub view Help() {
+  <dialog.Dialog class="help dark" aria-label="How to play" on.close={game.close_panel()}>
+    <header>
+      <h2>"How to play"</h2>
+      <button on.click={game.close_panel()}>"Close"</button>
+    </header>
+    <div class="columns">
+      <ul>
+        <li>
+          <b>"Skip to the green. "</b>
+          "A ball that stops on it earns a star, inside the ring two, and in the cup three, but only with the skips that the hole needs."
+        </li>
+        <li>
+          <b>"Flat and fast holds. "</b>
+          "A contact skips if the ball has 5.5 m/s, and meets the water within a limit that backspin raises. Otherwise it sinks."
+        </li>
+        <li>
+          <b>"Waves are ramps. "</b>
+          "A wave's face kicks the ball higher, and its side turns it. Drag the pebble's target, and throw. Your last ball's ripples work too."
+        </li>
+        <li>
+          <b>"Pick your moment. "</b>
+          "Hold Swing, or Space, to slow the water. Watch the dotted line, and let go to hit."
+        </li>
+        <li>
+          <b>"Stuck? "</b>
+          "The caddie sets up a shot that works, and calls the moment to swing."
+        </li>
+      </ul>
+      <shortcuts.Sheet commands={keys.commands}/>
+    </div>
+  </dialog.Dialog>
+}
