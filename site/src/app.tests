@@ -163,3 +163,35 @@ test "the controls fit on a phone, either way up" {
     expect swing.x + swing.width <= F64(width) and swing.y + swing.height <= F64(height)
   }
 }
+
+test "a long touch on Swing hits on release, unless it's interrupted" {
+  tab = open_game(has_touch: true)
+  tab.finger_down("Swing", 20.0, 20.0)
+  tab.cancel_touch()
+  expect tab.is_visible("hold to slow time") and tab.is_enabled("Swing")
+  tab.finger_down("Swing", 20.0, 20.0)
+  wait(1s)
+  tab.finger_up()
+  expect tab.is_disabled("Swing")
+}
+
+test "Escape calls off a swing that the mouse is holding, and Enter swings at once" {
+  tab = open_game()
+  tab.hover("Swing")
+  tab.pointer_down()
+  tab.press("escape")
+  tab.pointer_up()
+  expect tab.is_enabled("Swing")
+  tab.press_in("Swing", "enter")
+  expect tab.is_disabled("Swing")
+}
+
+test "a second finger doesn't take over the aim" {
+  tab = open_game(has_touch: true)
+  (first, second) =
+    (pixel_of(tab, Spot { x: 5.0, y: 1.0 }), pixel_of(tab, Spot { x: 12.0, y: -2.0 }))
+  tab.finger_down(css("#pond"), first.0, first.1)
+  tab.finger_down(css("#pond"), second.0, second.1, finger: 2)
+  tab.finger_move(css("#pond"), second.0 + 20.0, second.1, finger: 2)
+  expect settings(tab)[0] == "11.3° left"
+}

@@ -89,7 +89,12 @@ view Slider(
   </label>
 }
 
-// A press starts the backswing, and the click that ends it hits the ball. Sliding off calls it off.
+fn is_inside(event: PointerEvent) -> Bool {
+  0.0 <= event.x <= event.width and 0.0 <= event.y <= event.height
+}
+
+// A long touch ends with no click, so it's the release that hits the ball, unless it comes outside
+// the button. The empty move handler keeps the pointer until then. A click with no count is a key's.
 view SwingButton() {
   <button
     class="swing gold"
@@ -97,9 +102,11 @@ view SwingButton() {
     aria-label="Swing"
     aria-disabled={game.play.is_ball_out()}
     on.pointerdown={if event.button == 0 { game.begin_backswing() }}
-    on.pointerleave={game.cancel_backswing()}
+    on.pointermove={}
+    on.pointerup={if is_inside(event) { game.release_backswing() } else { game.cancel_backswing() }}
     on.pointercancel={game.cancel_backswing()}
-    on.click={game.swing()}
+    on.contextmenu={event.prevent_default()}
+    on.click={if event.click_count == 0 { game.swing() }}
   >
     "Swing"
     <small>

@@ -92,6 +92,10 @@ pub fn begin_backswing() {
 
 pub fn cancel_backswing() { @backswing = none }
 
+pub fn release_backswing() {
+  if @backswing is not none { swing() }
+}
+
 pub fn swing() {
   @backswing = none
   if not @play.is_ball_out() { sounds.play(:swing) }

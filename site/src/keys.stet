@@ -41,9 +41,9 @@ pub fn press(event: KeyEvent) {
 }
 
 pub fn release(event: KeyEvent) {
-  if event.key == " " and game.backswing is not none {
+  if event.key == " " and game.panel is none {
     event.prevent_default()
-    game.swing()
+    game.release_backswing()
   }
 }
 

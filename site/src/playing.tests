@@ -2,9 +2,10 @@
 import test_tabs { BrowserTab, becomes_true, css, open_blank_tab }
 
 // A small window and few frames keep the tests quick. Neither changes what a shot does.
-pub fn open_game() -> BrowserTab {
+pub fn open_game(has_touch: Bool = false) -> BrowserTab {
   tab = open_blank_tab()
-  tab.resize(900, 600)
+  if has_touch { tab.add_touch_screen() }
+  tab.resize(720, 540)
   tab.visit("/")
   tab.set_frame_rate(5)
   tab
