@@ -11,6 +11,9 @@ import ./water { Pond, Time }
 // No shot lasts this long, in milliseconds.
 const longest_shot = 20_000
 
+// A forecast goes on for this long after the second contact.
+const forecast_tail = 200
+
 // A ball that has skipped has to rise this far above the water before it can touch it again.
 const clear_of_water = 0.01
 
@@ -36,18 +39,18 @@ pub fn Shot.played(layout: Layout, pond: Pond, launch: Launch, time: Time) -> Sh
   shot
 }
 
-// The start of the shot that would be played now. It goes as far as the second time that the ball
-// comes down, which is enough to show what the first bounce does.
+// The start of the shot that would be played now. It shows all of the first bounce, and which way
+// the second one goes.
 pub fn Shot.forecast(layout: Layout, pond: Pond, launch: Launch, time: Time) -> Shot {
   var shot = Shot.begun(pond, launch, time)
-  while shot.ending is none
-      and shot.knock is none
-      and shot.contacts().size < 2
-      and shot.ball.spin > 0.0 {
-    shot.step(layout)
-  }
-
+  while not shot.is_forecast_done() { shot.step(layout) }
   shot
+}
+
+// A ball loses its spin when it hits an obstacle or the grass.
+fn Shot.is_forecast_done(self) -> Bool {
+  is_past_second = @contacts().get(1) is some(second) and @end() >= second.time + forecast_tail
+  @ending is not none or @ball.spin == 0.0 or is_past_second
 }
 
 fn Shot.begun(pond: Pond, launch: Launch, time: Time) -> Shot {

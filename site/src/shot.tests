@@ -89,3 +89,11 @@ test "the forecast is the start of the shot" (launch: Launch, stirs: [Stir; 2]) 
   expect forecast.path[..] == shot.path[..forecast.path.size]
   expect forecast.contacts().size >= min(shot.contacts().size, 1)
 }
+
+test "the forecast ends just after the second contact, or at an obstacle" {
+  clear = Shot.forecast(long_pond, Pond {}, Launch { speed: 140 }, 0)
+  expect clear.contacts().size == 2 and clear.end() == clear.contacts()[1].time + 200
+  blocked =
+    Shot.forecast(Layout { ..long_pond, obstacles: [:log(8.0, -3.0, 3.0)] }, Pond {}, Launch {}, 0)
+  expect blocked.knock?.time == blocked.end()
+}
