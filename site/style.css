@@ -117,6 +117,8 @@ button:not(.gold, .link, .glass):hover { background: #25525b }
 .result.made h3 { color: var(--gold) }
 .result p { margin: 0.1rem 0 0; color: #dcebe8; font-size: 0.875rem; line-height: 1.35 }
 
+.result.brief { padding: 0; background: none; box-shadow: none }
+.result.brief > :first-child { display: none }
 .result .stars { font-size: 1.6rem }
 .choices { display: flex; flex: none; flex-direction: column; gap: 0.4rem }
 
@@ -190,7 +192,7 @@ dialog h2 { margin: 0; font-size: 1.5rem }
   .hole p { font-size: 0.8rem }
 
   .shelf { inset: auto 0.5rem 0.4rem }
-  .shelf:has(.result) .gauge, .gauge canvas { display: none }
+  .shelf:has(.result:not(.brief)) .gauge, .gauge canvas { display: none }
   .gauge { width: 10.5rem }
   .report { flex: 1 }
   .result { padding: 0.5rem 0.75rem }

@@ -195,3 +195,14 @@ test "a second finger doesn't take over the aim" {
   tab.finger_move(css("#pond"), second.0 + 20.0, second.1, finger: 2)
   expect settings(tab)[0] == "11.3° left"
 }
+
+test "the report shrinks to its buttons once the next shot is being set up" {
+  tab = open_game()
+  tab.click("Swing")
+
+  // A change while the ball is out mustn't hide that ball's report.
+  tab.press("up")
+  expect result(tab)[0] == "Sank after 7 skips"
+  tab.press("up")
+  expect not tab.is_visible("Sank after 7 skips") and tab.is_visible("Replay")
+}

@@ -94,7 +94,8 @@ fn is_inside(event: PointerEvent) -> Bool {
 }
 
 // A long touch ends with no click, so it's the release that hits the ball, unless it comes outside
-// the button. The empty move handler keeps the pointer until then. A click with no count is a key's.
+// the button. The empty move handler keeps the pointer until then. A click with no count is a
+// key's.
 view SwingButton() {
   <button
     class="swing gold"

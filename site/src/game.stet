@@ -27,6 +27,9 @@ pub var backswing: F64? = none
 
 pub var has_caddie = false
 
+// Once the player starts on the next shot, the report of the last one gets out of the way.
+pub var is_lining_up = false
+
 pub live caddie_call = if @has_caddie { some(caddie.call(@play, @next_launch)) } else { none }
 pub live forecast = if @play.is_ball_out() { none } else { some(@play.forecast(@next_launch)) }
 pub live landing = aiming.landing(@next_launch)
@@ -68,10 +71,15 @@ pub fn toggle_caddie() {
   }
 }
 
-pub fn set_launch(launch: Launch) { @next_launch = launch }
-pub fn aim_at(target: Spot) { @next_launch = aiming.aimed_at(@next_launch, target) }
+pub fn set_launch(launch: Launch) {
+  @next_launch = launch
+  line_up()
+}
 
-pub fn nudge_launch(aim: Int, loft: Int) { @next_launch = @next_launch.nudged(aim, loft) }
+fn line_up() { @is_lining_up = not @play.is_ball_out() }
+
+pub fn aim_at(target: Spot) { set_launch(aiming.aimed_at(@next_launch, target)) }
+pub fn nudge_launch(aim: Int, loft: Int) { set_launch(@next_launch.nudged(aim, loft)) }
 
 // The target stays where it was if a pebble couldn't land at the new place.
 pub fn move_pebble_target(target: Spot) {
@@ -84,10 +92,14 @@ pub fn nudge_pebble_target(step: Spot) {
   @pebble_target = spots.first_where(spot => @play.hole.layout.is_open_water(spot)) else return
 }
 
-pub fn throw_pebble() { @play.throw_pebble(@pebble_target) }
+pub fn throw_pebble() {
+  @play.throw_pebble(@pebble_target)
+  line_up()
+}
 
 pub fn begin_backswing() {
   if @backswing is none and not @play.is_ball_out() { @backswing = 0.0 }
+  line_up()
 }
 
 pub fn cancel_backswing() { @backswing = none }
@@ -100,6 +112,7 @@ pub fn swing() {
   @backswing = none
   if not @play.is_ball_out() { sounds.play(:swing) }
   @play.swing(@next_launch)
+  @is_lining_up = false
 }
 
 // How fast the pond's clock runs. It's slow in the backswing, so that a wave can be picked, and in

@@ -37,7 +37,7 @@ pub view Report() {
 
   <div class="report" role="status">
     if @outcome is some(ended) and game.play.shot is some(shot) {
-      <div class="result glass" class.made={ended is :made(_)}>
+      <div class="result glass" class.made={ended is :made(_)} class.brief={game.is_lining_up}>
         <div>
           if ended is :made(stars) { <StarRow count={stars}/> }
           <h3>{words.headline(shot, ended)}</h3>
