@@ -204,7 +204,7 @@ dialog h2 { margin: 0; font-size: 1.5rem }
   .swing { flex: 1; width: auto }
 
   .replay, .scorecard { padding-inline: 0.9rem }
-  .contacts :is(td, th) { padding-inline: 0.25rem; font-size: 0.75rem }
+  dialog :is(td, th) { padding-inline: 0.25rem; font-size: 0.75rem }
 }
 
 /* A phone on its side has little height to spare. */

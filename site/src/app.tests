@@ -206,3 +206,19 @@ test "the report shrinks to its buttons once the next shot is being set up" {
   tab.press("up")
   expect not tab.is_visible("Sank after 7 skips") and tab.is_visible("Replay")
 }
+
+test "a panel that opens in the middle of a drag ends the drag" {
+  tab = open_game()
+  point_to(tab, Spot { x: 6.0, y: -1.0 })
+  tab.pointer_down()
+  tab.press("?")
+  tab.pointer_up()
+  tab.press("escape")
+  point_to(tab, Spot { x: 7.0, y: 1.0 })
+  expect settings(tab)[0] == "9.5° right"
+}
+
+test "nothing that's pressed at random breaks the page" {
+  set_time_limit(3m)
+  open_game().run_random_steps(40)
+}

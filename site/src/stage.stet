@@ -54,6 +54,7 @@ pub view Stage() {
     on.pointermove={follow(event)}
     on.pointerup={release(event)}
     on.pointercancel={release(event)}
+    on.lostpointercapture={release(event)}
   ></canvas>
 }
 

@@ -30,8 +30,16 @@ pub fn Camera.framing(layout: Layout, width: F64, height: F64) -> Camera {
   seen = landmarks(layout).map(point => unfitted.project(point))
   (left, right) = range_of(seen.map(pixel => pixel.x))
   (top, bottom) = range_of(seen.map(pixel => pixel.y))
-  focal_length = min(0.96 * width / (right - left), 0.7 * height / (bottom - top))
-  spare = 0.7 * height - focal_length * (bottom - top)
+
+  // On a narrow screen, the hole's name and lesson take up the whole top of the picture.
+  room = if width <= 640.0 {
+    (height - 185.0).clamp(0.5 * height, 0.7 * height)
+  } else {
+    0.7 * height
+  }
+
+  focal_length = min(0.96 * width / (right - left), room / (bottom - top))
+  spare = room - focal_length * (bottom - top)
   Camera {
     ..unfitted,
     focal_length,

@@ -74,7 +74,7 @@ pub fn Slice.draw_labels(self, pen: Pen) {
   brush.label(
     pen,
     words.degrees(impact.angle()),
-    path.x - size * 1.6,
+    max(path.x - size * 1.6, size * 1.8),
     max(path.y, size),
     size,
     angle_color,
