@@ -62,7 +62,13 @@ pub data Contact { time: Time, place: Point, motion: Point, spin: F64, water: Wa
 
 pub fn Contact.impact(self) -> Impact { Impact.between(@motion, @spin, @water) }
 pub fn Contact.verdict(self) -> Verdict { @impact().verdict() }
-pub fn Contact.is_held(self) -> Bool { @verdict() == :held }
+
+pub fn Contact.is_held(self) -> Bool {
+  spec met = Impact.between(@motion, @spin, @water)
+  claim result == (met.speed >= 5.5 and met.descent + met.ramp <= 13.0 + met.spin / 500.0)
+
+  @verdict() == :held
+}
 
 pub fn Contact.exit_motion(self) -> Point {
   impact = @impact()

@@ -32,6 +32,8 @@ pub type Shot {
   is_wet: Bool = false,
 }
   claim @path.size > 0
+  // A ball sinks if a contact fails to hold it, and in no other way.
+  claim (@ending == :sank) == (@wake.tally.contacts.last() is some(last) and not last.is_held())
 
 pub fn Shot.played(layout: Layout, pond: Pond, launch: Launch, time: Time) -> Shot {
   var shot = Shot.begun(pond, launch, time)
@@ -69,6 +71,8 @@ pub fn Shot.skips_by(self, time: Time) -> Int {
 }
 
 fn Shot.step(edit self, layout: Layout) {
+  require @ending is none
+
   time = @end() + 1
   @ball.fly()
   if @knock is none and layout.obstacle_at(@ball.place) is some(obstacle) {
@@ -81,6 +85,8 @@ fn Shot.step(edit self, layout: Layout) {
 }
 
 fn Shot.cross_water(edit self, time: Time) {
+  require @ending is none
+
   water = @wake.pond.surface(time).at(@ball.place.spot())
   gap = @ball.place.z - water.height
   if gap > clear_of_water { @is_wet = false }
@@ -99,6 +105,8 @@ fn Shot.cross_water(edit self, time: Time) {
 }
 
 fn Shot.cross_land(edit self, layout: Layout) {
+  require @ending is none
+
   @is_wet = false
   if @ball.place.z > 0.0 { return }
 
