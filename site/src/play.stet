@@ -13,7 +13,6 @@ pub type Play {
   pub readonly hole: Hole,
   pub readonly pond: Pond,
   pub readonly now: Time = 0,
-  pub readonly balls_hit: Int = 0,
   // The latest shot and the splash of the latest pebble, either of which may still be in the air.
   pub readonly shot: Shot? = none,
   pub readonly pebble: Ripple? = none,
@@ -37,14 +36,13 @@ fn Play.judge(self, shot: Shot) -> Outcome { outcome.judge(shot, @hole.layout, @
 
 pub fn Play.swing(edit self, launch: Launch) {
   claim if old @is_ball_out() { identical(self, old self) }
-  claim if not old @is_ball_out() { @balls_hit == old @balls_hit + 1 }
+  claim if not old @is_ball_out() { @shot is some(shot) and identical(shot.wake.pond, @pond) }
 
   if @is_ball_out() { return }
   @pond.settle(@now)
   shot = Shot.played(@hole.layout, @pond, launch, @now)
   @pond = shot.wake.pond
   @shot = shot
-  @balls_hit += 1
 }
 
 pub fn Play.forecast(self, launch: Launch) -> Shot {

@@ -9,7 +9,7 @@ test "the outcome is hidden, and nothing else can be hit or thrown, while the ba
   ripples = play.pond.ripples.size
   play.swing(Launch {})
   play.throw_pebble(open_water)
-  expect play.balls_hit == 1 and play.pond.ripples.size == ripples and play.outcome() is none
+  expect play.shot?.start == 0 and play.pond.ripples.size == ripples and play.outcome() is none
   play.advance(3000)
   expect play.outcome() == some(:sank)
 }
