@@ -222,3 +222,19 @@ test "nothing that's pressed at random breaks the page" {
   set_time_limit(3m)
   open_game().run_random_steps(40)
 }
+
+test "a wave is drawn where it is at that moment" {
+  tab = open_game()
+  tab.set_frame_rate(25)
+
+  // These lie between the pebble's target and the tee, clear of the target's label.
+  spots = [1.3, 2.0, 2.7].map(meters => Spot { x: 8.0 - meters, y: -2.0 })
+  calm = spots.map(spot => brightness(tab, spot))
+  tab.press("p")
+
+  // The pebble lands after 0.7 seconds, and in 1.3 more its wave goes 2.4 m. So these places are on
+  // the back of the first crest, on its face, and on water that it hasn't reached.
+  wait(2s)
+  changes = List.filled_by(3, i => brightness(tab, spots[i]) - calm[i])
+  expect changes[0] > 100 and changes[1] < -30 and changes[2].abs() < 20
+}
