@@ -1,8 +1,10 @@
 import test_tabs { BrowserTab, css, wait }
 import ./course { hole }
 import ./draw/camera { Camera }
-import ./playing { open_game, result, set_launch, settings, skip_count }
-import ./vector { Spot }
+import ./launch { Launch }
+import ./playing { degrees_in, open_game, result, set_launch, settings, skip_count }
+import ./shot { Shot }
+import ./vector { Point, Spot }
 
 with test_tabs
 
@@ -237,4 +239,32 @@ test "a wave is drawn where it is at that moment" {
   wait(2s)
   changes = List.filled_by(3, i => brightness(tab, spots[i]) - calm[i])
   expect changes[0] > 100 and changes[1] < -30 and changes[2].abs() < 20
+}
+
+test "the gauge's angle takes in the ramp of a passing wave" {
+  tab = open_game()
+  tab.click("Holes")
+  tab.click("3. The Log")
+  set_launch(tab, -60, 10, 150, 5000)
+  tab.click("Throw pebble")
+  wait(1800ms)
+  figures = tab.texts(css(".gauge dd")).map(figure => degrees_in(figure))
+  expect figures[0] > 5.0 and (figures[1] - figures[0]).is_near(10.7, 0.4)
+}
+
+test "the ball is drawn where its shot has it" {
+  tab = open_game()
+  tab.set_frame_rate(25)
+  box = tab.bounding_box(css("#pond"))
+  view = Camera.framing(hole(1).layout, box.width, box.height)
+  flight = Shot.played(hole(1).layout, hole(1).pond(), Launch {}, 0)
+  tab.click("Swing")
+
+  // Half a second is 300 ms of flight, give or take a frame. Only the ball itself is pure white.
+  wait(500ms)
+  expect List.filled_by(13, i => 270 + i * 5).any(time => {
+    pixel = view.project(flight.place_at(time) + Point { z: 0.1 })
+    color = tab.color_at(css("#pond"), pixel.x, pixel.y)
+    color.r + color.g + color.b == 765
+  })
 }

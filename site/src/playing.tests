@@ -25,3 +25,7 @@ pub fn result(tab: BrowserTab) -> List<Text> {
   expect becomes_true(15s, () => tab.count(css(".result")) == 1)
   tab.texts(css(".result h3, .result p"))
 }
+
+pub fn degrees_in(text: Str) -> F64 {
+  text.replace("°", "").replace("−", "-").to_float() else panic("that isn't an angle")
+}

@@ -1,5 +1,5 @@
 import test_tabs { BrowserTab, css, wait }
-import ./playing { open_game, result, set_launch }
+import ./playing { degrees_in, open_game, result, set_launch }
 
 with test_tabs
 
@@ -89,6 +89,9 @@ test "the ramp that's drawn under a contact is the one that the ball met" {
   tab.type("Moment", "30")
   wait(200ms)
   rise = water_level(tab, 0.15) - water_level(tab, -0.15)
-  listed = column(tab, 3)[0].replace("°", "").to_float() else 0.0
+  listed = degrees_in(column(tab, 3)[0])
   expect listed > 5.0 and (rise / 0.3).atan().to_degrees().is_near(listed, 2.5)
+
+  // This launch comes down at about 10.7 degrees, and the ramp adds to that.
+  expect (degrees_in(column(tab, 4)[0]) - listed).is_near(10.7, 0.4)
 }

@@ -32,3 +32,10 @@ expect told(2, Launch { aim: 40, speed: 160, loft: 0 })
   == "That doesn't count / It got there with 4 of the 6 skips that this hole needs."
 
 expect effect(Impact { speed: 12.0, descent: 9.0, bank: 4.0, spin: 1000.0 }) == "Skipped 5.2° right"
+
+test "a ball that stops is measured from the cup" {
+  launch = Launch { aim: 20, speed: 145 }
+  rest = Shot.played(hole(1).layout, Pond {}, launch, 0).last_place()
+  gap = (rest.x - 22.0).hypot(rest.y - 0.9)
+  expect told(1, launch).ends_with("/ It stopped {gap.to_fixed(1)} m from the cup.")
+}
