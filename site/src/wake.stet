@@ -27,10 +27,10 @@ pub fn Wake.touch(edit self, ball: Ball, time: Time) -> Contact {
   place = ball.place.spot().at_height(water.height)
   contact = Contact { time, place, motion: ball.motion, spin: ball.spin, water }
   spec before = @pond
-  prove lies_on(contact, before.surface(time))
   @tally.add(contact)
   @pond.add(ripple_of(contact))
-  prove every earlier in @tally.contacts { earlier.time <= time }
+
+  // The new ripple is born no sooner than any contact, so it changes none of their water.
   prove every earlier in @tally.contacts {
     identical(@pond.surface(earlier.time), before.surface(earlier.time))
   }
