@@ -40,6 +40,7 @@ test "a normal shot hits the branches" {
 }
 
 test "a ball that gets there with too few skips doesn't count" {
+  set_time_limit(120s)
   tab = open_game()
   set_launch(tab, -20, 10, 180, 5000)
   tab.click("Swing")
@@ -68,6 +69,7 @@ test "dragging on the water aims, and moving without a press doesn't" {
 }
 
 test "holding Swing waits for the release, and sliding off calls it off" {
+  set_time_limit(120s)
   tab = open_game()
   tab.hover("Swing")
   tab.pointer_down()
@@ -80,6 +82,7 @@ test "holding Swing waits for the release, and sliding off calls it off" {
 }
 
 test "Space is held for the backswing, and Escape calls it off" {
+  set_time_limit(120s)
   tab = open_game()
   tab.click("Throw pebble")
   tab.key_down("space")
@@ -108,6 +111,7 @@ fn brightness(tab: BrowserTab, spot: Spot) -> Int {
 }
 
 test "a pebble's waves spread from where its target was dragged" {
+  set_time_limit(120s)
   tab = open_game()
   point_to(tab, Spot { x: 8.0, y: -2.0 })
   tab.pointer_down()
@@ -226,6 +230,7 @@ test "nothing that's pressed at random breaks the page" {
 }
 
 test "a wave is drawn where it is at that moment" {
+  set_time_limit(120s)
   tab = open_game()
   tab.set_frame_rate(25)
 

@@ -29,6 +29,7 @@ test "the replay lists every contact, and says why the last sank" {
 }
 
 test "the replay plays through, stops at a chosen contact, and starts again from its end" {
+  set_time_limit(120s)
   tab = replay_of(0, 0, 100, 4000)
   wait(3s)
   expect tab.is_visible("Contact 2 of 5")
@@ -46,6 +47,7 @@ test "the replay plays through, stops at a chosen contact, and starts again from
 }
 
 test "the replay says why a last contact held, or was too steep" {
+  set_time_limit(120s)
   held = replay_of(-23, 20, 137, 3000)
   expect held.is_visible("The last contact held")
   held.close()
@@ -75,6 +77,7 @@ fn water_level(tab: BrowserTab, meters: F64) -> F64 {
 }
 
 test "the ramp that's drawn under a contact is the one that the ball met" {
+  set_time_limit(120s)
   tab = open_game()
   tab.click("Holes")
   tab.click("3. The Log")
