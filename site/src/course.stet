@@ -87,10 +87,10 @@ const holes: [Hole; hole_count] = [
     skips_needed: 3,
     layout: Layout {
       cup: Spot { x: 23.0, y: 0.0 },
-      obstacles: [:bough(7.0, 1.0), :rock(Spot { x: 12.0, y: 0.0 }, 1.4, 1.5)],
+      obstacles: [:bough(7.0, 1.0), :rock(Spot { x: 12.0, y: 0.0 }, 1.55, 1.5)],
     },
     tip: Tip {
-      launch: Launch { aim: -80, loft: 5, speed: 145, spin: 4000 },
+      launch: Launch { aim: -90, loft: 5, speed: 145, spin: 4000 },
       pebble: Spot { x: 10.5, y: -1.0 },
       advice: "The turn comes at the second bounce. Throw the pebble, hold Swing, and let go on my call.",
     },
