@@ -19,6 +19,20 @@ pub type Play {
 }
   // While a ball is out, the pond on the screen is the one that its shot was played on.
   claim if @shot is some(shot) and @now < shot.end() { identical(@pond, shot.wake.pond) }
+  // The springs and the breeze are always the hole's own.
+  claim identical(@pond, Pond { ..@hole.pond(), ripples: @pond.ripples })
+  // Nothing turns the clock back, changes the hole, or takes a ripple away before it has died.
+  claim every method {
+    @now >= old @now
+      and identical(@hole, old @hole)
+      and keeps_living(old @pond.ripples, @pond.ripples, @now)
+  }
+
+spec fn keeps_living(before: [Ripple], after: [Ripple], now: Time) -> Bool {
+  every ripple in before {
+    ripple.is_spent(now) or any kept in after { identical(kept, ripple) }
+  }
+}
 
 pub fn Play.new(hole: Hole) -> Play { Play { hole, pond: hole.pond() } }
 
@@ -38,6 +52,15 @@ pub fn Play.swing(edit self, launch: Launch) {
   claim if old @is_ball_out() { identical(self, old self) }
   claim if not old @is_ball_out() { @shot is some(shot) and identical(shot.wake.pond, @pond) }
 
+  // The ball is hit now, into just the water that was there.
+  claim if not old @is_ball_out() {
+    @shot is some(shot) and shot.start == old @now and every time: Time {
+      if time >= @now {
+        identical(shot.wake.found.surface(time), (old @pond).surface(time))
+      }
+    }
+  }
+
   if @is_ball_out() { return }
   @pond.settle(@now)
   shot = Shot.played(@hole.layout, @pond, launch, @now)
@@ -46,6 +69,8 @@ pub fn Play.swing(edit self, launch: Launch) {
 }
 
 pub fn Play.forecast(self, launch: Launch) -> Shot {
+  claim result.start == @now and identical(result.wake.found, @pond)
+
   Shot.forecast(@hole.layout, @pond, launch, @now)
 }
 
@@ -61,6 +86,15 @@ pub fn Play.can_throw(self) -> Bool {
 
 pub fn Play.throw_pebble(edit self, target: Spot) {
   claim if old @is_ball_out() or not @hole.has_pebbles { identical(self, old self) }
+  claim if old @can_throw() and @hole.layout.is_open_water(target) {
+    identical(
+      @pond.ripples,
+      water.living(old @pond.ripples, @now)
+        + [Ripple { splash: :pebble, center: target, born: @now + 700 }],
+    )
+  } else {
+    identical(self, old self)
+  }
 
   if not @can_throw() or not @hole.layout.is_open_water(target) { return }
   pebble = Ripple { splash: :pebble, center: target, born: @now + pebble_flight }

@@ -42,3 +42,47 @@ test "a sunk ball raises the ramp for the next, until its waves die" {
   play.advance(9000)
   expect not play.would_make(launch)
 }
+
+type Pause = Int where 0 <= it <= 6000
+type Move = swing(Launch) | throw | wait(Pause)
+type Moves = List<Move> where it.size <= 10
+
+test "the pond is that of a model which never forgets a splash" (moves: Moves) {
+  set_time_limit(120s)
+
+  // This hole has both a spring and pebbles.
+  var play = Play(hole(8)), model = hole(8).pond()
+  for move in moves {
+    match move {
+      :swing(launch) => {
+        if not play.is_ball_out() {
+          model = Shot.played(hole(8).layout, model, launch, play.now).wake.pond
+        }
+
+        play.swing(launch)
+      }
+      :throw => {
+        if play.can_throw() {
+          model.ripples.push(Ripple { splash: :pebble, center: open_water, born: play.now + 700 })
+        }
+
+        play.throw_pebble(open_water)
+      }
+      :wait(pause) => play.advance(pause)
+    }
+
+    for later in [0, 900] {
+      expect play.pond.surface(play.now + later) == model.surface(play.now + later)
+    }
+  }
+}
+
+test "the spring is still there for a second ball" {
+  var play = Play(hole(4))
+  for _ in 0..2 {
+    play.swing(Launch {})
+    play.advance(12_000)
+  }
+
+  expect play.pond.surface(play.now) == hole(4).pond().surface(play.now)
+}

@@ -36,6 +36,8 @@ pub type Shot {
   claim (@ending == :sank) == (@wake.tally.contacts.last() is some(last) and not last.is_held())
 
 pub fn Shot.played(layout: Layout, pond: Pond, launch: Launch, time: Time) -> Shot {
+  claim result.start == time and identical(result.wake.found, pond)
+
   var shot = Shot.begun(pond, launch, time)
   while shot.ending is none and shot.path.size < longest_shot { shot.step(layout) }
   shot
@@ -44,6 +46,8 @@ pub fn Shot.played(layout: Layout, pond: Pond, launch: Launch, time: Time) -> Sh
 // The start of the shot that would be played now. It shows all of the first bounce, and which way
 // the second one goes.
 pub fn Shot.forecast(layout: Layout, pond: Pond, launch: Launch, time: Time) -> Shot {
+  claim result.start == time and identical(result.wake.found, pond)
+
   var shot = Shot.begun(pond, launch, time)
   while not shot.is_forecast_done() { shot.step(layout) }
   shot

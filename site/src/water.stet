@@ -53,9 +53,9 @@ fn Splash.ring(self, center: Spot, age: F64) -> Ring {
 
 pub fn Ripple.age(self, time: Time) -> F64 { F64(time) - F64(@born) }
 
-pub fn Ripple.is_moving(self, time: Time) -> Bool {
-  @born < time and @age(time) < F64(@splash.life)
-}
+pub fn Ripple.is_moving(self, time: Time) -> Bool { @born < time and not @is_spent(time) }
+
+pub fn Ripple.is_spent(self, time: Time) -> Bool { time >= @born.saturating_add(@splash.life) }
 
 // A spring's waves last for at most three of its periods.
 fn Spring.rings(self, time: Time) -> List<Ring> {
@@ -75,6 +75,7 @@ pub fn Pond.surface(self, time: Time) -> Surface {
 
 // A splash never changes what the water was before it.
 pub fn Pond.add(edit self, ripple: Ripple) {
+  claim identical(self, Pond { ..old self, ripples: @ripples })
   claim identical(@ripples, old @ripples + [ripple])
   claim every time: Time {
     if time <= ripple.born { identical(@surface(time), (old self).surface(time)) }
@@ -85,7 +86,38 @@ pub fn Pond.add(edit self, ripple: Ripple) {
 
 // Drops the ripples that have died away by `now`.
 pub fn Pond.settle(edit self, now: Time) {
-  @ripples.retain(ripple => now < ripple.born + ripple.splash.life)
+  claim identical(self, Pond { ..old self, ripples: @ripples })
+  claim identical(@ripples, living(old @ripples, now))
+
+  // No wave that could still be seen or met is lost.
+  claim every time: Time {
+    if time >= now { identical(@surface(time), (old self).surface(time)) }
+  }
+
+  prove every time: Time {
+    if time >= now {
+      identical(moving_at(living(@ripples, now), time), moving_at(@ripples, time))
+    }
+  } by {
+    if time >= now { spent_stays_still(@ripples, now, time) }
+  }
+
+  @ripples.retain(ripple => not ripple.is_spent(now))
+}
+
+pub spec fn living(ripples: [Ripple], now: Time) -> [Ripple] {
+  ripples.filter(ripple => not ripple.is_spent(now))
+}
+
+spec fn moving_at(ripples: [Ripple], time: Time) -> [Ripple] {
+  ripples.filter(ripple => ripple.is_moving(time))
+}
+
+proof fn spent_stays_still(ripples: [Ripple], now: Time, time: Time) {
+  require time >= now
+  claim identical(moving_at(living(ripples, now), time), moving_at(ripples, time))
+
+  if ripples.size > 0 { spent_stays_still(ripples[..ripples.size - 1], now, time) }
 }
 
 // Where waves cross, their heights add up, and so do their slopes.
