@@ -70,5 +70,7 @@ fn Ball.roll(edit self, layout: Layout) {
 pub fn Ball.is_still(self) -> Bool { @motion == Point {} }
 
 pub fn Ball.drops_into(self, cup: Spot) -> Bool {
+  claim result == (@place.spot().distance_to(cup) <= 0.2 and @motion.spot().length() <= 1.7)
+
   @place.spot().distance_to(cup) <= cup_radius and @motion.spot().length() <= fastest_drop
 }

@@ -9,6 +9,11 @@ pub data Best { stars: Stars, skips: Int }
 pub Best is Json
 
 pub type Card { bests: Map<Int, Best> = Map() }
+  // Nothing ever costs a star.
+  claim every method {
+    every number: Int { @stars_on(number) >= (old self).stars_on(number) }
+  }
+
 pub Card is Json
 
 pub fn Card.new() -> Card { Card {} }
@@ -26,10 +31,11 @@ pub fn Card.first_unfinished(self) -> HoleNumber? {
 // The card judges the shot itself, so no caller can give it a score that wasn't earned.
 pub fn Card.record(edit self, number: HoleNumber, shot: Shot) {
   spec played = course.hole(number)
-  spec earned = outcome.judge(shot, played.layout, played.skips_needed)
+  spec earned = outcome.judge(shot, played.skips_needed)
   claim if shot.skips() < played.skips_needed or shot.ending == :sank { identical(self, old self) }
-  claim if earned is :made(stars) {
+  claim if shot.layout == played.layout and earned is :made(stars) {
     @stars_on(number) == max(stars, old @stars_on(number))
+      and @best(number)?.skips == max(shot.skips(), (old self).best(number)?.skips else 0)
   } else {
     identical(self, old self)
   }
@@ -37,7 +43,8 @@ pub fn Card.record(edit self, number: HoleNumber, shot: Shot) {
   claim every other: Int { other == number or @best(other) == (old self).best(other) }
 
   hole = course.hole(number)
-  :made(stars) = outcome.judge(shot, hole.layout, hole.skips_needed) else return
+  if shot.layout != hole.layout { return }
+  :made(stars) = outcome.judge(shot, hole.skips_needed) else return
   before = @best(number) else Best { stars, skips: 0 }
   @bests[number] = Best { stars: max(stars, before.stars), skips: max(shot.skips(), before.skips) }
 }

@@ -13,3 +13,9 @@ test "the card keeps the most stars and the most skips of the shots that counted
   expect card.best(1) == Best { stars: 3, skips: 5 }
   expect card.stars() == 3 and card.first_unfinished() == 2
 }
+
+test "a ball that was holed on one hole earns nothing on another" {
+  var card = Card()
+  card.record(3, on_first_hole(Launch { aim: -23, speed: 137 }))
+  expect card.stars() == 0
+}

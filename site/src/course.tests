@@ -44,7 +44,7 @@ test "no ball that's aimed at the green gets there without skipping" {
     for loft in 60..=160 by 10 {
       for speed in 160..=200 by 10 {
         shot = Shot.played(tried.layout, tried.pond(), Launch { aim, loft, speed, spin: 5000 }, 0)
-        expect shot.skips() > 0 or outcome.judge(shot, tried.layout, 0) is not :made(_)
+        expect shot.skips() > 0 or outcome.judge(shot, 0) is not :made(_)
       }
     }
   }
@@ -91,7 +91,7 @@ fn near_miss(tried: Hole, launch: Launch, time: Int, most_skips: Int) -> NearMis
   bare = Layout { cup: tried.layout.cup }
   shot = Shot.played(bare, tried.pond(), launch, time)
   if shot.skips() > most_skips { return none }
-  if outcome.judge(shot, bare, tried.skips_needed) is not :made(_) { return none }
+  if outcome.judge(shot, tried.skips_needed) is not :made(_) { return none }
   depths = shot.path.flat_map(ball => tried.layout.obstacles.map(it => depth_in(it, ball)))
   NearMiss { launch, time, depth: depths.max() else -1.0 }
 }

@@ -19,6 +19,7 @@ pub type Play {
 }
   // While a ball is out, the pond on the screen is the one that its shot was played on.
   claim if @shot is some(shot) and @now < shot.end() { identical(@pond, shot.wake.pond) }
+  claim if @shot is some(shot) { identical(shot.layout, @hole.layout) }
   // The springs and the breeze are always the hole's own.
   claim identical(@pond, Pond { ..@hole.pond(), ripples: @pond.ripples })
   // Nothing turns the clock back, changes the hole, or takes a ripple away before it has died.
@@ -42,11 +43,14 @@ pub fn Play.is_ball_out(self) -> Bool { @shot is some(shot) and @now < shot.end(
 
 // The latest shot's outcome stays hidden until the ball has stopped.
 pub fn Play.outcome(self) -> Outcome? {
+  claim result
+    == if @is_ball_out() { none } else { @shot.map(it => outcome.judge(it, @hole.skips_needed)) }
+
   if @is_ball_out() { return none }
   @judge(try @shot)
 }
 
-fn Play.judge(self, shot: Shot) -> Outcome { outcome.judge(shot, @hole.layout, @hole.skips_needed) }
+fn Play.judge(self, shot: Shot) -> Outcome { outcome.judge(shot, @hole.skips_needed) }
 
 pub fn Play.swing(edit self, launch: Launch) {
   claim if old @is_ball_out() { identical(self, old self) }

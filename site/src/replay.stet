@@ -109,7 +109,7 @@ fn draw_closeup(canvas: HTMLCanvasElement, shot: Shot, frame: Int) {
 
 fn draw_profile(canvas: HTMLCanvasElement, shot: Shot, frame: Int) {
   (pen, width, height) = brush.prepare(canvas)
-  strip = Strip { layout: game.play.hole.layout, width, height }
+  strip = Strip { layout: shot.layout, width, height }
   strip.draw(pen, shot, reel.contact_index(frame), reel.time_at(shot, frame))
 }
 

@@ -21,6 +21,7 @@ pub type Ending = sank | holed | stopped
 pub data Knock { obstacle: Obstacle, time: Time }
 
 pub type Shot {
+  pub readonly layout: Layout,
   pub readonly start: Time,
   // This has the ball's place at each millisecond from the start.
   pub readonly path: List<Point>,
@@ -31,15 +32,28 @@ pub type Shot {
   ball: Ball,
   is_wet: Bool = false,
 }
-  claim @path.size > 0
+  claim @path.size > 0 and identical(@path[@path.size - 1], @ball.place)
   // A ball sinks if a contact fails to hold it, and in no other way.
   claim (@ending == :sank) == (@wake.tally.contacts.last() is some(last) and not last.is_held())
+  // A holed ball is down in the cup, and was slow enough to drop.
+  claim if @ending == :holed {
+    @ball.place.z == 0.0
+      and @ball.place.spot().distance_to(@layout.cup) <= 0.2
+      and @ball.motion.spot().length() <= 1.7
+  }
+  // A stopped ball is at rest on land.
+  claim if @ending == :stopped {
+    @ball.place.z == 0.0
+      and @layout.ground(@ball.place.spot()) != :water
+      and @ball.motion == Point {}
+  }
 
 pub fn Shot.played(layout: Layout, pond: Pond, launch: Launch, time: Time) -> Shot {
   claim result.start == time and identical(result.wake.found, pond)
+  claim identical(result.layout, layout)
 
-  var shot = Shot.begun(pond, launch, time)
-  while shot.ending is none and shot.path.size < longest_shot { shot.step(layout) }
+  var shot = Shot.begun(layout, pond, launch, time)
+  while shot.ending is none and shot.path.size < longest_shot { shot.step() }
   shot
 }
 
@@ -47,9 +61,10 @@ pub fn Shot.played(layout: Layout, pond: Pond, launch: Launch, time: Time) -> Sh
 // the second one goes.
 pub fn Shot.forecast(layout: Layout, pond: Pond, launch: Launch, time: Time) -> Shot {
   claim result.start == time and identical(result.wake.found, pond)
+  claim identical(result.layout, layout)
 
-  var shot = Shot.begun(pond, launch, time)
-  while not shot.is_forecast_done() { shot.step(layout) }
+  var shot = Shot.begun(layout, pond, launch, time)
+  while not shot.is_forecast_done() { shot.step() }
   shot
 }
 
@@ -59,9 +74,9 @@ fn Shot.is_forecast_done(self) -> Bool {
   @ending is not none or @ball.spin == 0.0 or is_past_second
 }
 
-fn Shot.begun(pond: Pond, launch: Launch, time: Time) -> Shot {
+fn Shot.begun(layout: Layout, pond: Pond, launch: Launch, time: Time) -> Shot {
   ball = Ball.struck(launch)
-  Shot { start: time, path: [ball.place], wake: Wake(pond), ball }
+  Shot { layout, start: time, path: [ball.place], wake: Wake(pond), ball }
 }
 
 pub fn Shot.contacts(self) -> [Contact] { @wake.tally.contacts }
@@ -74,50 +89,68 @@ pub fn Shot.skips_by(self, time: Time) -> Int {
   @contacts().count(contact => contact.is_held() and contact.time <= time)
 }
 
-fn Shot.step(edit self, layout: Layout) {
+fn Shot.step(edit self) {
+  require @ending is none
+
+  var ball = copy @ball
+  ball.fly()
+  if @knock is none and @layout.obstacle_at(ball.place) is some(obstacle) {
+    @knock = Knock { obstacle, time: @end() + 1 }
+    ball.rebound()
+  }
+
+  if @layout.ground(ball.place.spot()) == :water {
+    @cross_water(edit ball)
+  } else {
+    @cross_land(edit ball)
+  }
+}
+
+// Ends a millisecond, with the ball here.
+fn Shot.move(edit self, ball: Ball) {
+  require @ending is none
+
+  @ball = ball
+  @path.push(ball.place)
+}
+
+fn Shot.cross_water(edit self, edit ball: Ball) {
   require @ending is none
 
   time = @end() + 1
-  @ball.fly()
-  if @knock is none and layout.obstacle_at(@ball.place) is some(obstacle) {
-    @knock = Knock { obstacle, time }
-    @ball.rebound()
+  water = @wake.pond.surface(time).at(ball.place.spot())
+  gap = ball.place.z - water.height
+  if gap > clear_of_water { @is_wet = false }
+  if gap > 0.0 { return @move(ball) }
+  if @is_wet {
+    ball.ride(water)
+    return @move(ball)
   }
 
-  if layout.ground(@ball.place.spot()) == :water { @cross_water(time) } else { @cross_land(layout) }
-  @path.push(@ball.place)
-}
-
-fn Shot.cross_water(edit self, time: Time) {
-  require @ending is none
-
-  water = @wake.pond.surface(time).at(@ball.place.spot())
-  gap = @ball.place.z - water.height
-  if gap > clear_of_water { @is_wet = false }
-  if gap > 0.0 { return }
-  if @is_wet { return @ball.ride(water) }
-
-  contact = @wake.touch(@ball, time)
+  contact = @wake.touch(ball, time)
   @ball = Ball {
     place: contact.place,
     motion: contact.exit_motion(),
     spin: contact.impact().exit_spin(),
   }
 
+  @path.push(contact.place)
   @is_wet = true
   if not contact.is_held() { @ending = :sank }
 }
 
-fn Shot.cross_land(edit self, layout: Layout) {
+fn Shot.cross_land(edit self, edit ball: Ball) {
   require @ending is none
+  proved require @layout.ground(ball.place.spot()) != :water
 
   @is_wet = false
-  if @ball.place.z > 0.0 { return }
+  if ball.place.z > 0.0 { return @move(ball) }
 
-  @ball.meet_grass(layout)
-  if @ball.drops_into(layout.cup) {
+  ball.meet_grass(@layout)
+  @move(ball)
+  if ball.drops_into(@layout.cup) {
     @ending = :holed
-  } else if @ball.is_still() {
+  } else if ball.is_still() {
     @ending = :stopped
   }
 }

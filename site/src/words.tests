@@ -19,7 +19,7 @@ expect [2.34, -0.04, -1.0].map(signed_degrees) == ["+2.3°", "0.0°", "−1.0°"
 fn told(number: course.HoleNumber, launch: Launch) -> Text {
   played = hole(number)
   shot = Shot.played(played.layout, Pond {}, launch, 0)
-  result = outcome.judge(shot, played.layout, played.skips_needed)
+  result = outcome.judge(shot, played.skips_needed)
   "{headline(shot, result)} / {detail(shot, result, played)}"
 }
 
