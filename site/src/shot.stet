@@ -35,6 +35,11 @@ pub type Shot {
   claim @path.size > 0 and identical(@path[@path.size - 1], @ball.place)
   // A ball sinks if a contact fails to hold it, and in no other way.
   claim (@ending == :sank) == (@wake.tally.contacts.last() is some(last) and not last.is_held())
+  // The ball that's played back is at each contact's place at that contact's time.
+  claim every contact in @wake.tally.contacts {
+    0 < contact.time - @start < @path.size
+      and identical(@path[contact.time - @start], contact.place)
+  }
   // A holed ball is down in the cup, and was slow enough to drop.
   claim if @ending == :holed {
     @ball.place.z == 0.0
@@ -83,10 +88,31 @@ pub fn Shot.contacts(self) -> [Contact] { @wake.tally.contacts }
 pub fn Shot.skips(self) -> Int { @wake.tally.skips }
 pub fn Shot.end(self) -> Time { @start + @path.size - 1 }
 pub fn Shot.last_place(self) -> Point { @path[@path.size - 1] }
-pub fn Shot.place_at(self, time: Time) -> Point { @path[(time - @start).clamp(0, @path.size - 1)] }
+
+pub fn Shot.place_at(self, time: Time) -> Point {
+  claim every contact in @contacts() {
+    if contact.time == time { identical(result, contact.place) }
+  }
+
+  claim if time >= @start + @path.size - 1 { identical(result, @last_place()) }
+
+  @path[(time - @start).clamp(0, @path.size - 1)]
+}
 
 pub fn Shot.skips_by(self, time: Time) -> Int {
+  // The count that's shown starts from nothing, and ends at the count that's judged.
+  claim if time <= @start { result == 0 }
+  claim if time >= @start + @path.size - 1 { result == @skips() }
+
   @contacts().count(contact => contact.is_held() and contact.time <= time)
+}
+
+// The count goes up by one just as a contact holds, and at no other time.
+pub proof fn skips_are_counted_as_they_happen(shot: Shot, before: Time, time: Time) {
+  require time == before + 1
+
+  spec is_skipping = any contact in shot.contacts() { contact.time == time and contact.is_held() }
+  claim shot.skips_by(time) == shot.skips_by(before) + (if is_skipping { 1 } else { 0 })
 }
 
 fn Shot.step(edit self) {

@@ -13,6 +13,7 @@ pub type Wake { pub readonly found: Pond, pub readonly pond: Pond, pub readonly 
   claim every contact in @tally.contacts {
     if @pond.surface(contact.time) returns surface { lies_on(contact, surface) }
   }
+  claim every contact in @tally.contacts { identical(contact.place.z, contact.water.height) }
 
 spec fn lies_on(contact: Contact, surface: Surface) -> Bool {
   opaque
@@ -27,6 +28,10 @@ pub fn Wake.touch(edit self, ball: Ball, time: Time) -> Contact {
   claim identical(@tally.contacts, old @tally.contacts + [result])
   claim identical(@pond.ripples, old @pond.ripples + [ripple_of(result)])
   claim identical(@found, old @found)
+
+  // It's judged on how the ball really came in.
+  claim result.time == time and identical(result.place.spot(), ball.place.spot())
+  claim identical(result.motion, ball.motion) and identical(result.spin, ball.spin)
 
   water = @pond.surface(time).at(ball.place.spot())
   place = ball.place.spot().at_height(water.height)
