@@ -6,7 +6,7 @@ import ./launch { Launch }
 import ./layout { Layout, Obstacle }
 import ./vector { Point }
 import ./wake { Wake }
-import ./water { Pond, Time }
+import ./water { Pond, Surface, Time }
 
 // No shot lasts this long, in milliseconds.
 const longest_shot = 20_000
@@ -33,12 +33,45 @@ pub type Shot {
   is_wet: Bool = false,
 }
   claim @path.size > 0 and identical(@path[@path.size - 1], @ball.place)
+  claim @start + @path.size - 1 <= Int.max_value()  // Each place's time fits in a Time.
   // A ball sinks if a contact fails to hold it, and in no other way.
   claim (@ending == :sank) == (@wake.tally.contacts.last() is some(last) and not last.is_held())
   // The ball that's played back is at each contact's place at that contact's time.
   claim every contact in @wake.tally.contacts {
     0 < contact.time - @start < @path.size
       and identical(@path[contact.time - @start], contact.place)
+      and @layout.ground(contact.place.spot()) == :water
+  }
+  // No touch is missed: between being clear of the water and being down on it, there's a contact.
+  claim every later in 1..@path.size {
+    every earlier in 0..later {
+      if @wake.pond.surface(@start + earlier) returns before {
+        if @wake.pond.surface(@start + later) returns after {
+          if is_clear(@layout, before, @path[earlier]) and is_down(@layout, after, @path[later]) {
+            any contact in @wake.tally.contacts { earlier < contact.time - @start <= later }
+          }
+        }
+      }
+    }
+  }
+  // A wet ball hasn't been clear since its last contact.
+  claim if @is_wet {
+    @wake.tally.contacts.last() is some(last) and every i in last.time - @start..@path.size {
+      if @wake.pond.surface(@start + i) returns surface { not is_clear(@layout, surface, @path[i]) }
+    }
+  }
+  // No touch is counted twice: between any two contacts, the ball was clear of the water.
+  claim every index in 1..@wake.tally.contacts.size {
+    (first, second) = (@wake.tally.contacts[index - 1], @wake.tally.contacts[index])
+    any i in first.time - @start..second.time - @start {
+      if @wake.pond.surface(@start + i) returns surface { is_clear(@layout, surface, @path[i]) }
+    }
+  }
+  // A dry ball has been clear since its last contact.
+  claim if not @is_wet and @wake.tally.contacts.last() is some(last) {
+    any i in last.time - @start..@path.size {
+      if @wake.pond.surface(@start + i) returns surface { is_clear(@layout, surface, @path[i]) }
+    }
   }
   // A holed ball is down in the cup, and was slow enough to drop.
   claim if @ending == :holed {
@@ -52,6 +85,14 @@ pub type Shot {
       and @layout.ground(@ball.place.spot()) != :water
       and @ball.motion == Point {}
   }
+
+spec fn is_clear(layout: Layout, surface: Surface, place: Point) -> Bool {
+  layout.ground(place.spot()) != :water or place.z - surface.at(place.spot()).height > 0.01
+}
+
+spec fn is_down(layout: Layout, surface: Surface, place: Point) -> Bool {
+  layout.ground(place.spot()) == :water and place.z - surface.at(place.spot()).height <= 0.0
+}
 
 pub fn Shot.played(layout: Layout, pond: Pond, launch: Launch, time: Time) -> Shot {
   claim result.start == time and identical(result.wake.found, pond)
@@ -118,39 +159,46 @@ pub proof fn skips_are_counted_as_they_happen(shot: Shot, before: Time, time: Ti
 fn Shot.step(edit self) {
   require @ending is none
 
+  time = @end() + 1
   var ball = copy @ball
   ball.fly()
   if @knock is none and @layout.obstacle_at(ball.place) is some(obstacle) {
-    @knock = Knock { obstacle, time: @end() + 1 }
+    @knock = Knock { obstacle, time }
     ball.rebound()
   }
 
   if @layout.ground(ball.place.spot()) == :water {
-    @cross_water(edit ball)
+    @cross_water(edit ball, time)
   } else {
-    @cross_land(edit ball)
+    @cross_land(edit ball, time)
   }
 }
 
-// Ends a millisecond, with the ball here.
-fn Shot.move(edit self, ball: Ball) {
-  require @ending is none
+// Ends a millisecond in which there was no contact, with the ball here.
+fn Shot.move(edit self, ball: Ball, time: Time, is_wet: Bool = false) {
+  require @ending is none, time == @end() + 1
+  proved require @is_wet or not is_wet
+  proved require if @wake.pond.surface(time) returns surface {
+    is_wet == (@is_wet and not is_clear(@layout, surface, ball.place))
+      and (is_wet or not is_down(@layout, surface, ball.place))
+  }
 
   @ball = ball
   @path.push(ball.place)
+  @is_wet = is_wet
 }
 
-fn Shot.cross_water(edit self, edit ball: Ball) {
-  require @ending is none
+fn Shot.cross_water(edit self, edit ball: Ball, time: Time) {
+  require @ending is none, time == @end() + 1
+  proved require @layout.ground(ball.place.spot()) == :water
 
-  time = @end() + 1
   water = @wake.pond.surface(time).at(ball.place.spot())
   gap = ball.place.z - water.height
-  if gap > clear_of_water { @is_wet = false }
-  if gap > 0.0 { return @move(ball) }
+  if gap > clear_of_water { return @move(ball, time) }
+  if gap > 0.0 { return @move(ball, time, is_wet: @is_wet) }
   if @is_wet {
     ball.ride(water)
-    return @move(ball)
+    return @move(ball, time, is_wet: true)
   }
 
   contact = @wake.touch(ball, time)
@@ -165,15 +213,14 @@ fn Shot.cross_water(edit self, edit ball: Ball) {
   if not contact.is_held() { @ending = :sank }
 }
 
-fn Shot.cross_land(edit self, edit ball: Ball) {
-  require @ending is none
+fn Shot.cross_land(edit self, edit ball: Ball, time: Time) {
+  require @ending is none, time == @end() + 1
   proved require @layout.ground(ball.place.spot()) != :water
 
-  @is_wet = false
-  if ball.place.z > 0.0 { return @move(ball) }
+  if ball.place.z > 0.0 { return @move(ball, time) }
 
   ball.meet_grass(@layout)
-  @move(ball)
+  @move(ball, time)
   if ball.drops_into(@layout.cup) {
     @ending = :holed
   } else if ball.is_still() {

@@ -28,6 +28,11 @@ pub fn Wake.touch(edit self, ball: Ball, time: Time) -> Contact {
   claim identical(@tally.contacts, old @tally.contacts + [result])
   claim identical(@pond.ripples, old @pond.ripples + [ripple_of(result)])
   claim identical(@found, old @found)
+  claim every then: Time {
+    if then <= time { identical(@pond.surface(then), (old @pond).surface(then)) }
+  }
+
+  claim identical(result.water, (old @pond).surface(time).at(ball.place.spot()))
 
   // It's judged on how the ball really came in.
   claim result.time == time and identical(result.place.spot(), ball.place.spot())
