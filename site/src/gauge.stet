@@ -3,6 +3,7 @@ import browser
 import ./draw/brush
 import ./draw/closeup { Slice }
 import ./game
+import ./shot { Shot }
 import ./words
 
 pub view Gauge() {
@@ -30,15 +31,28 @@ pub view Gauge() {
 
 fn paint(canvas: HTMLCanvasElement) {
   loop {
-    if game.forecast?.contacts().first() is some(contact) {
-      (pen, width, height) = brush.prepare(canvas)
-
-      // This is too small for labels, so it's closer in, and has more room for the water.
-      slice = Slice { contact, width, height, water_line: height * 0.7, scale: width / 3.2 }
-      slice.draw_water(pen, game.play.pond.surface(contact.time))
-      slice.draw_angles(pen)
-    }
-
+    if game.forecast is some(forecast) { draw_first_contact(canvas, forecast) }
     _ = await Window.next_frame()
   }
+}
+
+fn draw_first_contact(canvas: HTMLCanvasElement, forecast: Shot) {
+  // The water is drawn as it will be when the ball gets there, and not as it is now.
+  claim before Slice.draw_water(sliced, _, surface) {
+    forecast.contacts().first() is some(first)
+      and identical(sliced.contact, first)
+      and identical(surface, forecast.wake.pond.surface(first.time))
+  }
+
+  claim if succeeds {
+    Slice.draw_water.calls.size == min(forecast.contacts().size, 1)
+  }
+
+  contact = forecast.contacts().first() else return
+  (pen, width, height) = brush.prepare(canvas)
+
+  // This is too small for labels, so it's closer in, and has more room for the water.
+  slice = Slice { contact, width, height, water_line: height * 0.7, scale: width / 3.2 }
+  slice.draw_water(pen, forecast.wake.pond.surface(contact.time))
+  slice.draw_angles(pen)
 }

@@ -26,6 +26,18 @@ pub fn result(tab: BrowserTab) -> List<Text> {
   tab.texts(css(".result h3, .result p"))
 }
 
+// The water's height on a canvas that shows a slice of it, this many meters past the contact.
+// `across` is the slice's width in meters, and still water is `line` of the way down.
+pub fn water_level(tab: BrowserTab, canvas: Str, across: F64, line: F64, meters: F64) -> F64 {
+  box = tab.bounding_box(canvas)
+  scale = box.width / across
+  var y = box.height - 2.0
+  while tab.color_at(canvas, box.width / 2.0 + meters * scale, y).b > 100 { y -= 1.0 }
+
+  // That's just above the outline, which is two pixels wide.
+  (box.height * line - y - 1.5) / scale
+}
+
 pub fn degrees_in(text: Str) -> F64 {
   text.replace("°", "").replace("−", "-").to_float() else panic("that isn't an angle")
 }

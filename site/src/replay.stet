@@ -97,6 +97,18 @@ pub view Replay(shot: Shot) {
 }
 
 fn draw_closeup(canvas: HTMLCanvasElement, shot: Shot, frame: Int) {
+  // The water is the shot's own, at the moment for which the ball is drawn.
+  claim before Slice.draw_water(sliced, _, surface) {
+    identical(sliced.contact, shot.contacts()[reel.contact_index(frame)])
+      and identical(surface, shot.wake.pond.surface(reel.time_at(shot, frame)))
+  }
+
+  claim before Slice.draw_ball(_, _, drawn, moment) {
+    identical(drawn, shot) and moment == reel.time_at(shot, frame)
+  }
+
+  claim if succeeds { Slice.draw_water.calls.size == 1 }
+
   (pen, width, height) = brush.prepare(canvas)
   time = reel.time_at(shot, frame)
   slice = Slice(shot.contacts()[reel.contact_index(frame)], width, height)

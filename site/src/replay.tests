@@ -1,5 +1,5 @@
 import test_tabs { BrowserTab, css, wait }
-import ./playing { degrees_in, open_game, result, set_launch }
+import ./playing { degrees_in, open_game, result, set_launch, water_level }
 
 with test_tabs
 
@@ -67,13 +67,8 @@ test "there's nothing to replay before a shot, or while the ball is out" {
   expect tab.count(css("dialog")) == 1
 }
 
-// The water's height in the close-up, this many meters past the contact.
-fn water_level(tab: BrowserTab, meters: F64) -> F64 {
-  box = tab.bounding_box(css("#closeup"))
-  scale = box.width / 4.2
-  var y = box.height - 2.0
-  while tab.color_at(css("#closeup"), box.width / 2.0 + meters * scale, y).b > 100 { y -= 1.0 }
-  (box.height * 0.76 - y) / scale
+fn closeup_level(tab: BrowserTab, meters: F64) -> F64 {
+  water_level(tab, css("#closeup"), 4.2, 0.76, meters)
 }
 
 test "the ramp that's drawn under a contact is the one that the ball met" {
@@ -86,12 +81,19 @@ test "the ramp that's drawn under a contact is the one that the ball met" {
   wait(1800ms)
   tab.click("Swing")
   expect result(tab)[0].starts_with("On the green")
+
+  // A pebble that's thrown once the shot's waves have died drops them from the pond in play.
+  if each(false, true) {
+    wait(9s)
+    tab.click("Throw pebble")
+  }
+
   tab.click("Replay")
 
   // This is a moment before the touch, so that the ball doesn't hide the water.
   tab.type("Moment", "30")
   wait(200ms)
-  rise = water_level(tab, 0.15) - water_level(tab, -0.15)
+  rise = closeup_level(tab, 0.15) - closeup_level(tab, -0.15)
   listed = degrees_in(column(tab, 3)[0])
   expect listed > 5.0 and (rise / 0.3).atan().to_degrees().is_near(listed, 2.5)
 

@@ -15,6 +15,10 @@ pub data Setup { forecast: Shot, landing: Spot, pebble_target: Spot, backswing: 
 
 // There's no setup while a ball is out.
 pub fn draw(pen: Pen, view: Scene, play: Play, setup: Setup?) {
+  // The water that's drawn is the whole pond in play, as it is at this moment.
+  claim before Scene.draw_pond(_, _, surface) { identical(surface, play.pond.surface(play.now)) }
+  claim if succeeds { Scene.draw_pond.calls.size == 1 }
+
   camera = view.camera
   view.draw_pond(pen, play.pond.surface(play.now))
   draw_solids(pen, view, play)
@@ -63,6 +67,10 @@ fn draw_solids(pen: Pen, view: Scene, play: Play) {
 }
 
 fn ball_in_sight(play: Play) -> Point? {
+  claim if play.is_ball_out() and play.shot is some(shot) {
+    result is some(place) and identical(place, shot.place_at(play.now))
+  }
+
   shot = try play.shot
   if play.is_ball_out() or shot.ending == :stopped { shot.place_at(play.now) } else { none }
 }

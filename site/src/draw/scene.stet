@@ -78,6 +78,8 @@ fn new_layer(camera: Camera) -> Pen {
 }
 
 pub fn Scene.draw_pond(self, pen: Pen, surface: Surface) {
+  claim before Shader.shade(_, shaded, _) { identical(shaded, surface) }
+
   @water_pixels.data.update((edit pixels) => @shader.shade(surface, edit pixels))
   @water.put_image_data(@water_pixels, 0, 0)
   @stack(pen, @water)

@@ -1,0 +1,31 @@
+import test_tabs { css, wait }
+import ./course { hole }
+import ./launch { Launch }
+import ./play { Play }
+import ./playing { degrees_in, open_game, set_launch, water_level }
+import ./vector { heading }
+
+with test_tabs
+
+test "the gauge draws the wave that the ball would meet, which isn't there yet" {
+  set_time_limit(120s)
+  tab = open_game()
+  tab.click("Holes")
+  tab.click("3. The Log")
+  set_launch(tab, -60, 10, 150, 5000)
+  wait(1s)
+  tab.click("Throw pebble")
+  wait(2200ms)
+
+  var play = Play(hole(3))
+  play.throw_pebble(hole(3).tip.pebble)
+  play.advance(2200)
+  contact = play.forecast(Launch { aim: -60, loft: 10, speed: 150, spin: 5000 }).contacts()[0]
+  expect degrees_in(tab.texts(css(".gauge dd"))[0]).is_near(contact.impact().ramp, 0.2)
+
+  // These are clear of the lines that show the angles. A pixel is 1.5 cm, and the wave is 10 high.
+  for meters in [-1.25, -1.0, -0.75, 0.75, 1.0, 1.25, 1.5] {
+    met = play.pond.surface(contact.time).at(contact.place.spot() + heading(6.0) * meters)
+    expect water_level(tab, css(".gauge canvas"), 3.2, 0.7, meters).is_near(met.height, 0.012)
+  }
+}
