@@ -47,6 +47,25 @@ test "ramp and bank are measured from the ball's own direction" {
   expect met.ramp.is_near(5.0, 1e-6) and met.bank.is_near(0.0, 1e-6)
 }
 
+type Tilt = Int where -20 <= it <= 20
+type Bearing = Int where -179 <= it <= 179
+
+test "the angle is the one between the path and the water, even for a rising ball" (
+  climb: Tilt,
+  left: Bearing,
+  x: Tilt,
+  y: Tilt,
+) {
+  motion = velocity(12.0, F64(left), F64(climb))
+  slope = Spot { x: F64(x) / 100.0, y: F64(y) / 100.0 }
+  met = Impact.between(motion, 3000.0, Water { slope })
+
+  // This is a step along the water, just below the ball's own step.
+  along = Point { ..motion, z: slope.x * motion.x + slope.y * motion.y }
+  sine = (along.z - motion.z) * motion.x.hypot(motion.y) / (along.length() * 12.0)
+  expect met.angle().is_near(sine.asin().to_degrees(), 1e-9) and met.speed.is_near(12.0, 1e-9)
+}
+
 test "each contact that holds adds one skip, and a sinking closes the tally" {
   var tally = Tally()
   tally.add(landing(Spot {}, time: 100))

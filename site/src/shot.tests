@@ -1,3 +1,5 @@
+import ./course { HoleNumber, hole }
+import ./outcome
 import ./vector { Spot }
 import ./water { Ripple, Splash }
 
@@ -37,6 +39,26 @@ test "a ball that crosses stops on the green, and backspin stops it sooner" {
 test "a ball that hits a log drops in the water in front of it" {
   shot = calm_shot(Layout { ..long_pond, obstacles: [:log(11.0, -3.0, 3.0)] })
   expect shot.knock is not none and shot.ending == :sank and shot.last_place().x < 11.0
+}
+
+test "a ball is stopped by the first obstacle that it touches, and that ends its chances" (
+  number: HoleNumber,
+  launch: Launch,
+) {
+  set_time_limit(120s)
+  layout = hole(number).layout
+  shot = calm_shot(layout, launch: launch)
+
+  // A ball that lands is lifted to the surface, after its flight has been checked.
+  for time in 0..(shot.knock?.time else shot.end()) {
+    expect shot.place_at(time).z <= 0.0 or layout.obstacle_at(shot.place_at(time)) is none
+  }
+
+  if shot.knock is some(knock) {
+    place = shot.place_at(knock.time)
+    expect place.z <= 0.0 or knock.obstacle.touches(place)
+    expect outcome.judge(shot, 0) is not :made(_)
+  }
 }
 
 type Decimeters = Int where -40 <= it <= 40

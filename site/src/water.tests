@@ -47,6 +47,16 @@ test "a spring repeats itself in each period" (x: Decimeters, time: Age) {
   expect pond.surface(1500).at(spot(10, 0)) != Water {}
 }
 
+test "the water never jumps, even as a splash starts or a spring wells up again" {
+  set_time_limit(120s)
+  springs: List<Spring> = [Spring { center: Spot {}, period: each(2500, 4000) }]
+  pond = Pond { ..splashed(each(Splash.all)), springs, breeze: 1.0 }
+  for x in [3, 20, 55] {
+    heights = List.filled_by(10_000, i => pond.surface(i - 500).at(spot(x, 0)).height)
+    for i in 1..heights.size { expect heights[i].is_near(heights[i - 1], 0.002) }
+  }
+}
+
 test "settling drops only what can't be seen again" (now: Age, later: Age, x: Decimeters) {
   pond = Pond { ripples: splashed(:skip).ripples + splashed(:pebble).ripples }
   var settled = copy pond
