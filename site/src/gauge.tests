@@ -2,7 +2,7 @@ import test_tabs { css, wait }
 import ./course { hole }
 import ./launch { Launch }
 import ./play { Play }
-import ./playing { degrees_in, open_game, set_launch, water_level }
+import ./playing { degrees_in, open_game, result, set_launch, water_level }
 import ./vector { heading }
 
 with test_tabs
@@ -28,4 +28,18 @@ test "the gauge draws the wave that the ball would meet, which isn't there yet" 
     met = play.pond.surface(contact.time).at(contact.place.spot() + heading(6.0) * meters)
     expect water_level(tab, css(".gauge canvas"), 3.2, 0.7, meters).is_near(met.height, 0.012)
   }
+}
+
+test "the ball meets just what the gauge showed as it was hit" {
+  set_time_limit(120s)
+  tab = open_game()
+  tab.click("Holes")
+  tab.click("4. The Spring")
+  wait(2400ms)
+  shown = tab.texts(css(".gauge dd"))
+  tab.click("Swing")
+  _ = result(tab)
+  tab.click("Replay")
+  expect degrees_in(shown[0]).abs() > 1.0
+    and tab.texts(css("tbody tr:first-child td"))[2..5] == shown
 }

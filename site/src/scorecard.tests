@@ -24,6 +24,25 @@ test "a finished hole goes on the card, and a reload starts at the next" {
   expect column(tab, 3)[..2] == ["5", "–"] and tab.count(css("td .lit")) == 3
 }
 
+test "one and two stars go on the hole that was played, and a worse shot takes nothing away" {
+  set_time_limit(120s)
+  tab = open_game()
+  tab.click("Holes")
+  for (aim, speed, headline, earned, kept, most_skips) in [
+    (75, 140, "On the green, with 6 skips!", 1, 1, "6"),
+    (60, 135, "Inside the ring, with 7 skips!", 2, 2, "7"),
+    (75, 140, "On the green, with 6 skips!", 1, 2, "7"),
+  ] {
+    tab.click("2. Pitter-Patter")
+    set_launch(tab, aim, 35, speed, 2000)
+    tab.click("Swing")
+    expect result(tab)[0] == headline and tab.count(css(".result .lit")) == earned
+    tab.click("Holes")
+    expect column(tab, 3)[..3] == ["–", most_skips, "–"]
+    expect tab.count(css("td .lit")) == kept and tab.count(css("tr:nth-child(2) .lit")) == kept
+  }
+}
+
 test "too few skips leave the card empty, and offer no next hole" {
   tab = open_game()
   set_launch(tab, -20, 10, 180, 5000)
