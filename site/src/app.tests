@@ -27,6 +27,7 @@ test "the first swing skips and falls short, and the skips are counted as they h
   // The first two contacts come at about 0.65 and 1.3 seconds, at the pace of play.
   wait(1s)
   expect skip_count(tab) == "1 skip, 3 needed" and tab.count(css(".result")) == 0
+  expect tab.count(css(".pips .lit")) == 1 and tab.count(css(".pips i")) == 3
   expect result(tab) == ["Sank after 7 skips", "It was down to 5.0 m/s, and a skip needs 5.5."]
   expect skip_count(tab) == "7 skips, 3 needed" and tab.count(css(".pips .lit")) == 7
 }

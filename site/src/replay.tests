@@ -1,4 +1,5 @@
-import test_tabs { BrowserTab, css, wait }
+import test_tabs { BrowserTab, TestColor, css, wait }
+import ./vector { heading }
 import ./playing { degrees_in, open_game, result, set_launch, water_level }
 
 with test_tabs
@@ -99,4 +100,41 @@ test "the ramp that's drawn under a contact is the one that the ball met" {
 
   // This launch comes down at about 10.7 degrees, and the ramp adds to that.
   expect (degrees_in(column(tab, 4)[0]) - listed).is_near(10.7, 0.4)
+}
+
+// The close-up's color this many meters past the contact, and this high above still water.
+fn closeup_color(tab: BrowserTab, along: F64, up: F64) -> TestColor {
+  box = tab.bounding_box(css("#closeup"))
+  scale = box.width / 4.2
+  tab.color_at(css("#closeup"), box.width / 2.0 + along * scale, box.height * 0.76 - up * scale)
+}
+
+test "the close-up rests the ball on its contact, in a wedge that tilts with the water" {
+  set_time_limit(120s)
+  tab = open_game()
+  tab.click("Holes")
+  tab.click("3. The Log")
+  set_launch(tab, -60, 10, 150, 5000)
+  tab.click("Throw pebble")
+  wait(1800ms)
+  tab.click("Swing")
+  _ = result(tab)
+  tab.click("Replay")
+
+  // Just before the touch, the ball doesn't yet hide the water.
+  tab.type("Moment", "30")
+  wait(200ms)
+  level = (closeup_level(tab, 0.15) + closeup_level(tab, -0.15)) / 2.0
+  tab.click("Contact 1")
+  wait(200ms)
+  expect closeup_color(tab, 0.0, level + 0.1).r == 255
+
+  // The steepest path that would skip comes down at the limit less the ramp.
+  (ramp, limit) = (degrees_in(column(tab, 3)[0]), degrees_in(column(tab, 5)[0]))
+  greens = [-2.0, 2.0].map(beyond => {
+    back = heading(limit - ramp + beyond) * 1.4
+    closeup_color(tab, -back.x, level + back.y).g
+  })
+
+  expect ramp > 5.0 and greens[0] > 80 and greens[1] < 60
 }

@@ -71,6 +71,12 @@ pub fn draw_ball(pen: Pen, camera: Camera, place: Point, floor: F64) {
 
 // The ball's track so far. It fades once the ball has stopped.
 pub fn draw_track(pen: Pen, camera: Camera, shot: Shot, now: Time) {
+  // Each contact is marked with its own number, and not before it has happened.
+  claim before draw_count(_, _, marked, count, _) {
+    1 <= count <= shot.contacts().size and identical(marked, shot.contacts()[count - 1])
+      and marked.time <= now
+  }
+
   flown = min(now, shot.end()) - shot.start
   pixels = List.filled_by(flown / 10 + 1, i => {
     camera.project(shot.place_at(shot.start + flown - i * 10) + Point { z: ball_radius })

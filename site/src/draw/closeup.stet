@@ -67,6 +67,19 @@ pub fn Slice.draw_angles(self, pen: Pen) {
 }
 
 pub fn Slice.draw_labels(self, pen: Pen) {
+  // The angle and the limit that are written are the two that the contact was judged on.
+  claim if succeeds {
+    any brush.label(_, text, _, _, _, _) returned _ {
+      text == words.degrees(@contact.impact().angle())
+    }
+  }
+
+  claim if succeeds {
+    any brush.label(_, text, _, _, _, _) returned _ {
+      text == "limit {words.degrees(@contact.impact().steepest_skip())}"
+    }
+  }
+
   impact = @contact.impact()
   size = (@width / 58.0).clamp(11.0, 15.0)
   path = @ray(180.0 - impact.descent, 1.7)
