@@ -2,13 +2,23 @@
 import test_tabs { BrowserTab, TestColor, css, wait }
 import ./course { HoleNumber, hole }
 import ./playing { open_game }
-import ./vector { Spot, heading }
+import ./vector { Point, Spot, heading }
 
 with test_tabs
 
 fn camera_of(tab: BrowserTab, number: HoleNumber) -> Camera {
   box = tab.bounding_box(css("#pond"))
   Camera.framing(hole(number).layout, box.width, box.height)
+}
+
+// Opens a hole in a window that's large enough to measure things in.
+fn open_large(number: HoleNumber) -> BrowserTab {
+  tab = open_game()
+  tab.click("Holes")
+  tab.click("{number}. {hole(number).name}")
+  tab.resize(1280, 800)
+  wait(400ms)
+  tab
 }
 
 // How far from the cup, going left on the screen, the last pixel of some kind is.
@@ -24,9 +34,7 @@ fn drawn_radius(tab: BrowserTab, within: F64, is_wanted: fn(TestColor) -> Bool) 
 
 test "the cup, the ring and the green are drawn at the sizes that earn their stars" {
   set_time_limit(120s)
-  tab = open_game()
-  tab.resize(1280, 800)
-  wait(400ms)
+  tab = open_large(1)
   expect drawn_radius(tab, 0.6, color => color.g < 120).is_near(0.2, 0.05)
   expect drawn_radius(tab, 2.0, color => color.b > 140).is_near(1.1, 0.05)
   expect drawn_radius(tab, 3.05, color => color.g > 190).is_near(2.8, 0.05)
@@ -65,4 +73,43 @@ test "a spring's waves are drawn where they are at that moment" {
   fits.sort_with((a, b) => a.1 > b.1)
   (time, fit) = fits[0]
   expect (time - 2400).abs() <= 20 and fit > 0.85
+}
+
+// Water is mostly blue, and wood, stone and leaves aren't.
+fn is_solid_at(tab: BrowserTab, camera: Camera, point: Point) -> Bool {
+  pixel = camera.project(point)
+  color = tab.color_at(css("#pond"), pixel.x, pixel.y)
+  color.b < color.r + 25
+}
+
+test "a log and a bough are drawn where they stop a ball" {
+  set_time_limit(120s)
+  tab = open_large(6)
+  camera = camera_of(tab, 6)
+  expect hole(6).layout.obstacles == [:bough(5.5, 0.9), :log(10.0, -3.6, 3.6)]
+  for y in [-3.3, -2.0] {
+    expect is_solid_at(tab, camera, Point { x: 10.0, y, z: 0.36 })
+    expect not is_solid_at(tab, camera, Point { x: 10.0, y, z: 0.8 })
+  }
+
+  // The bough's leaves hang in strands, so these count the places along it that have one.
+  leaves = [1.1, 0.65].map(z => {
+    List
+      .filled_by(40, i => Point { x: 5.5, y: -3.4 + F64(i) * 0.05, z })
+      .count(point => is_solid_at(tab, camera, point))
+  })
+
+  expect leaves[0] >= 10 and leaves[1] == 0
+}
+
+test "a rock is drawn as wide as it is" {
+  set_time_limit(120s)
+  tab = open_large(5)
+  camera = camera_of(tab, 5)
+  :rock(center, radius, _) = hole(5).layout.obstacles[1] else panic("the Dogleg has a rock")
+  solid = [-1.1, -0.85, 0.85, 1.1].map(share => {
+    is_solid_at(tab, camera, (center + camera.right() * (radius * share)).at_height(0.15))
+  })
+
+  expect solid == [false, true, true, false]
 }
