@@ -73,7 +73,8 @@ pub fn draw_ball(pen: Pen, camera: Camera, place: Point, floor: F64) {
 pub fn draw_track(pen: Pen, camera: Camera, shot: Shot, now: Time) {
   // Each contact is marked with its own number, and not before it has happened.
   claim before draw_count(_, _, marked, count, _) {
-    1 <= count <= shot.contacts().size and identical(marked, shot.contacts()[count - 1])
+    1 <= count <= shot.contacts().size
+      and identical(marked, shot.contacts()[count - 1])
       and marked.time <= now
   }
 
