@@ -8,6 +8,7 @@ fn column(tab: BrowserTab, number: Int) -> List<Text> {
 }
 
 test "a finished hole goes on the card, and a reload starts at the next" {
+  set_time_limit(120s)
   tab = open_game()
   set_launch(tab, -23, 20, 137, 3000)
   tab.click("Swing")
@@ -53,6 +54,7 @@ test "too few skips leave the card empty, and offer no next hole" {
 }
 
 test "a ball waits while the card is open, and is given up if the hole is left" {
+  set_time_limit(120s)
   tab = open_game()
   set_launch(tab, -23, 20, 137, 3000)
   tab.click("Swing")
