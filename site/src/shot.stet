@@ -54,6 +54,17 @@ pub type Shot {
       }
     }
   }
+  // No bounce is missed: a ball that comes down on the water makes a contact, unless it has made
+  // one in the last 20 ms.
+  claim every i in 1..@path.size {
+    if @wake.pond.surface(@start + i - 1) returns before {
+      if @wake.pond.surface(@start + i) returns after {
+        if is_off_water(@layout, before, @path[i - 1]) and is_down(@layout, after, @path[i]) {
+          any contact in @wake.tally.contacts { i - 20 <= contact.time - @start <= i }
+        }
+      }
+    }
+  }
   // A wet ball hasn't been clear since its last contact.
   claim if @is_wet {
     @wake.tally.contacts.last() is some(last) and every i in last.time - @start..@path.size {
@@ -88,6 +99,10 @@ pub type Shot {
 
 spec fn is_clear(layout: Layout, surface: Surface, place: Point) -> Bool {
   layout.ground(place.spot()) != :water or place.z - surface.at(place.spot()).height > 0.01
+}
+
+spec fn is_off_water(layout: Layout, surface: Surface, place: Point) -> Bool {
+  layout.ground(place.spot()) != :water or place.z - surface.at(place.spot()).height > 0.0
 }
 
 spec fn is_down(layout: Layout, surface: Surface, place: Point) -> Bool {
