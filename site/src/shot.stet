@@ -14,8 +14,9 @@ const longest_shot = 20_000
 // A forecast goes on for this long after the second contact.
 const forecast_tail = 200
 
-// A ball that has skipped has to rise this far above the water before it can touch it again.
-const clear_of_water = 0.01
+// A contact takes in any touch in the next this many milliseconds. A rising wave can catch up with
+// a ball that's leaving it, and that mustn't be worth a skip in every millisecond.
+const contact_time = 20
 
 pub type Ending = sank | holed | stopped
 pub data Knock { obstacle: Obstacle, time: Time }
@@ -30,6 +31,7 @@ pub type Shot {
   // This is none only for a forecast, which stops partway.
   pub readonly ending: Ending? = none,
   ball: Ball,
+  // Whether the ball is on the water at the end of its path.
   is_wet: Bool = false,
 }
   claim @path.size > 0 and identical(@path[@path.size - 1], @ball.place)
@@ -42,18 +44,6 @@ pub type Shot {
       and identical(@path[contact.time - @start], contact.place)
       and @layout.ground(contact.place.spot()) == :water
   }
-  // No touch is missed: between being clear of the water and being down on it, there's a contact.
-  claim every later in 1..@path.size {
-    every earlier in 0..later {
-      if @wake.pond.surface(@start + earlier) returns before {
-        if @wake.pond.surface(@start + later) returns after {
-          if is_clear(@layout, before, @path[earlier]) and is_down(@layout, after, @path[later]) {
-            any contact in @wake.tally.contacts { earlier < contact.time - @start <= later }
-          }
-        }
-      }
-    }
-  }
   // No bounce is missed: a ball that comes down on the water makes a contact, unless it has made
   // one in the last 20 ms.
   claim every i in 1..@path.size {
@@ -65,24 +55,18 @@ pub type Shot {
       }
     }
   }
-  // A wet ball hasn't been clear since its last contact.
-  claim if @is_wet {
-    @wake.tally.contacts.last() is some(last) and every i in last.time - @start..@path.size {
-      if @wake.pond.surface(@start + i) returns surface { not is_clear(@layout, surface, @path[i]) }
-    }
-  }
-  // No touch is counted twice: between any two contacts, the ball was clear of the water.
+  // No touch is counted twice: contacts are more than 20 ms apart, and the ball comes to each of
+  // them from off the water.
   claim every index in 1..@wake.tally.contacts.size {
-    (first, second) = (@wake.tally.contacts[index - 1], @wake.tally.contacts[index])
-    any i in first.time - @start..second.time - @start {
-      if @wake.pond.surface(@start + i) returns surface { is_clear(@layout, surface, @path[i]) }
+    @wake.tally.contacts[index].time - @wake.tally.contacts[index - 1].time > 20
+  }
+  claim every contact in @wake.tally.contacts {
+    if @wake.pond.surface(contact.time - 1) returns surface {
+      is_off_water(@layout, surface, @path[contact.time - @start - 1])
     }
   }
-  // A dry ball has been clear since its last contact.
-  claim if not @is_wet and @wake.tally.contacts.last() is some(last) {
-    any i in last.time - @start..@path.size {
-      if @wake.pond.surface(@start + i) returns surface { is_clear(@layout, surface, @path[i]) }
-    }
+  claim if @wake.pond.surface(@start + @path.size - 1) returns surface {
+    @is_wet != is_off_water(@layout, surface, @ball.place)
   }
   // A holed ball is down in the cup, and was slow enough to drop.
   claim if @ending == :holed {
@@ -96,10 +80,6 @@ pub type Shot {
       and @layout.ground(@ball.place.spot()) != :water
       and @ball.motion == Point {}
   }
-
-spec fn is_clear(layout: Layout, surface: Surface, place: Point) -> Bool {
-  layout.ground(place.spot()) != :water or place.z - surface.at(place.spot()).height > 0.01
-}
 
 spec fn is_off_water(layout: Layout, surface: Surface, place: Point) -> Bool {
   layout.ground(place.spot()) != :water or place.z - surface.at(place.spot()).height > 0.0
@@ -192,10 +172,9 @@ fn Shot.step(edit self) {
 // Ends a millisecond in which there was no contact, with the ball here.
 fn Shot.move(edit self, ball: Ball, time: Time, is_wet: Bool = false) {
   require @ending is none, time == @end() + 1
-  proved require @is_wet or not is_wet
+  proved require @is_still_touching(time) or not is_wet
   proved require if @wake.pond.surface(time) returns surface {
-    is_wet == (@is_wet and not is_clear(@layout, surface, ball.place))
-      and (is_wet or not is_down(@layout, surface, ball.place))
+    is_wet != is_off_water(@layout, surface, ball.place)
   }
 
   @ball = ball
@@ -203,15 +182,18 @@ fn Shot.move(edit self, ball: Ball, time: Time, is_wet: Bool = false) {
   @is_wet = is_wet
 }
 
+// Whether a touch of the water at this time would be part of the last contact.
+fn Shot.is_still_touching(self, time: Time) -> Bool {
+  @is_wet or (@contacts().last() is some(last) and time - last.time <= contact_time)
+}
+
 fn Shot.cross_water(edit self, edit ball: Ball, time: Time) {
   require @ending is none, time == @end() + 1
   proved require @layout.ground(ball.place.spot()) == :water
 
   water = @wake.pond.surface(time).at(ball.place.spot())
-  gap = ball.place.z - water.height
-  if gap > clear_of_water { return @move(ball, time) }
-  if gap > 0.0 { return @move(ball, time, is_wet: @is_wet) }
-  if @is_wet {
+  if ball.place.z - water.height > 0.0 { return @move(ball, time) }
+  if @is_still_touching(time) {
     ball.ride(water)
     return @move(ball, time, is_wet: true)
   }

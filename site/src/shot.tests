@@ -85,8 +85,9 @@ fn times_seen_to_touch(layout: Layout, shot: Shot) -> List<Time> {
 
     gap = place.z - shot.wake.pond.surface(shot.start + elapsed).at(place.spot()).height
     expect gap >= 0.0
-    if is_in_air and gap == 0.0 { times.push(shot.start + elapsed) }
-    is_in_air = gap > 0.01 or (is_in_air and gap > 0.0)
+    time = shot.start + elapsed
+    if is_in_air and gap == 0.0 and times.all(earlier => time - earlier > 20) { times.push(time) }
+    is_in_air = gap > 0.0
   }
 
   times
