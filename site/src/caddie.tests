@@ -1,4 +1,4 @@
-import ./course { hole }
+import ./course { HoleNumber, hole, hole_count }
 
 test "a player who takes a quarter of a second to let go on the call finishes the last hole" {
   var play = Play(hole(9))
@@ -8,4 +8,44 @@ test "a player who takes a quarter of a second to let go on the call finishes th
 
   // Holding Swing slows the pond to a quarter.
   expect play.would_make(tip.launch, delay: 250 / 4)
+}
+
+// A hole on which the caddie's advice has been followed, after a pause, as far as the swing.
+fn advised(number: HoleNumber, pause: Size) -> Play {
+  var play = Play(hole(number))
+  play.advance(pause)
+  if number is 3 | 5 | 7 | 9 { play.throw_pebble(play.hole.tip.pebble) }
+  if number == 6 { play.swing(play.hole.tip.launch) }
+  play
+}
+
+test "whoever takes 0.15 to 0.4 seconds to answer the first call finishes the hole" {
+  set_time_limit(120s)
+
+  // These pauses meet the springs and the breeze at different points in their cycles.
+  var play = advised(each(1..=hole_count), each(0, 700, 2100, 2700, 61_700))
+  (launch, deadline) = (play.hole.tip.launch, play.now + 5000)
+
+  // With Swing held, a frame is 4 ms of the pond's time.
+  while play.now < deadline and call(play, launch) != :now { play.advance(4) }
+  expect play.now < deadline
+  for reaction in 152..=400 by 8 { expect play.would_make(launch, delay: reaction / 4) }
+}
+
+// Where a shot barely works, a millisecond's difference can spoil it, and the caddie hasn't time to
+// try every one.
+test "99 in 100 swings that answer any call finish the hole" {
+  set_time_limit(120s)
+  var play = advised(each(3..=hole_count), 0), swings = 0, misses = 0
+  launch = play.hole.tip.launch
+  for frame in 0..1250 {
+    if call(play, launch) == :now {
+      swings += 1
+      if not play.would_make(launch, delay: frame % 101) { misses += 1 }
+    }
+
+    play.advance(4)
+  }
+
+  expect swings >= 50 and misses * 100 <= swings
 }

@@ -18,6 +18,9 @@ fn follow_caddie(tab: BrowserTab, number: Int) {
   expect becomes_true(8s, () => call(tab) is "Get ready…" | "Now!")
   tab.key_down("space")
   expect becomes_true(8s, () => call(tab) == "Now!")
+
+  // Nobody lets go at once.
+  wait(200ms)
   tab.key_up("space")
 }
 
