@@ -8,9 +8,13 @@ pub table Call | text: Str {
   now          | "Now!"
 }
 
+// A player takes up to 0.4 seconds to let go, which is 100 ms of the pond's time with Swing held.
+// Some chances are far shorter than that, so a call has to be good for all of these delays.
+const reactions = [0, 25, 50, 75, 100]
+
 // The warning comes half a second early, which leaves time to take hold of the club.
 pub fn call(play: Play, launch: Launch) -> Call {
   if play.is_ball_out() { return :wait }
-  if play.would_make(launch) { return :now }
+  if reactions.all(delay => play.would_make(launch, delay: delay)) { return :now }
   if [250, 500].any(delay => play.would_make(launch, delay: delay)) { :ready } else { :wait }
 }
