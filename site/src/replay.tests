@@ -138,3 +138,19 @@ test "the close-up rests the ball on its contact, in a wedge that tilts with the
 
   expect ramp > 5.0 and greens[0] > 80 and greens[1] < 60
 }
+
+fn is_grass(color: TestColor) -> Bool { color.g > color.b + 40 }
+
+test "a ball that lands on the green is shown on grass in the close-up" {
+  set_time_limit(120s)
+  tab = open_game()
+  tab.click("Holes")
+  tab.click("2. Pitter-Patter")
+  tab.click("Caddie")
+  tab.click("Swing")
+  expect result(tab)[0] == "Inside the ring, with 7 skips!"
+  tab.click("Replay")
+  tab.click("Contact 7")
+  wait(200ms)
+  expect is_grass(closeup_color(tab, 1.1, -0.1)) and not is_grass(closeup_color(tab, -0.5, -0.1))
+}
