@@ -1,4 +1,6 @@
 import test_tabs { BrowserTab, TestColor, css, wait }
+import ./course { hole }
+import ./launch { Launch }
 import ./vector { heading }
 import ./playing { degrees_in, open_game, result, set_launch, water_level }
 
@@ -153,4 +155,38 @@ test "a ball that lands on the green is shown on grass in the close-up" {
   tab.click("Contact 7")
   wait(200ms)
   expect is_grass(closeup_color(tab, 1.1, -0.1)) and not is_grass(closeup_color(tab, -0.5, -0.1))
+}
+
+// The strip's color below the ground, this many meters from the tee.
+fn strip_color(tab: BrowserTab, shot: Shot, meters: F64) -> TestColor {
+  box = tab.bounding_box(css("#profile"))
+  x = (meters + 1.0) / (shot.layout.cup.x + 4.8) * box.width
+  tab.color_at(css("#profile"), x, box.height - 1.5)
+}
+
+test "the replay shows water where the ball had water, and grass where it had grass" {
+  set_time_limit(120s)
+
+  // These end in the cup, beside the green, on each bank and in the water short of the green.
+  launch = each(
+    Launch { aim: -23, speed: 137 },
+    Launch { aim: 70, speed: 137 },
+    Launch { aim: 150, speed: 150 },
+    Launch { aim: -150, speed: 150 },
+    Launch {},
+  )
+  shot = Shot.played(hole(1).layout, hole(1).pond(), launch, 0)
+  tab = replay_of(launch.aim, launch.loft, launch.speed, launch.spin)
+  tab.click("Contact {shot.contacts().size}")
+  wait(200ms)
+
+  last = shot.contacts()[shot.contacts().size - 1]
+  for step in -5..=5 {
+    along = F64(step) * 0.4
+    spot = last.place.spot() + heading(last.motion.spot().degrees()) * along
+    expect is_grass(closeup_color(tab, along, -0.15)) == (shot.layout.ground(spot) != :water)
+  }
+
+  for contact in shot.contacts() { expect not is_grass(strip_color(tab, shot, contact.place.x)) }
+  expect is_grass(strip_color(tab, shot, shot.last_place().x)) == (shot.ending != :sank)
 }
