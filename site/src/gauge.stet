@@ -52,7 +52,15 @@ fn draw_first_contact(canvas: HTMLCanvasElement, forecast: Shot) {
   (pen, width, height) = brush.prepare(canvas)
 
   // This is too small for labels, so it's closer in, and has more room for the water.
-  slice = Slice { contact, width, height, water_line: height * 0.7, scale: width / 3.2 }
+  slice = Slice {
+    layout: forecast.layout,
+    contact,
+    width,
+    height,
+    water_line: height * 0.7,
+    scale: width / 3.2,
+  }
+
   slice.draw_water(pen, forecast.wake.pond.surface(contact.time))
   slice.draw_angles(pen)
 }

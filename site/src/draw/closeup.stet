@@ -1,19 +1,29 @@
 // A slice through the water along the ball's path, at one contact. Heights and angles are to scale.
 import browser
 import ../contact { Contact }
-import ../layout { ball_radius }
+import ../layout { Layout, ball_radius }
 import ../shot { Shot }
 import ../vector { Point, Spot, heading }
 import ../water { Surface, Time }
 import ../words
+import ./banks
 import ./brush { Pen }
 import ./camera { Pixel }
 
-// The contact is in the middle of the canvas, and still water is at the height `water_line`.
-pub data Slice { contact: Contact, width: F64, height: F64, water_line: F64, scale: F64 }
+const backdrop = "#12343d"
 
-pub fn Slice.new(contact: Contact, width: F64, height: F64) -> Slice {
-  Slice { contact, width, height, water_line: height * 0.76, scale: width / 4.2 }
+// The contact is in the middle of the canvas, and still water is at the height `water_line`.
+pub data Slice {
+  layout: Layout,
+  contact: Contact,
+  width: F64,
+  height: F64,
+  water_line: F64,
+  scale: F64,
+}
+
+pub fn Slice.new(layout: Layout, contact: Contact, width: F64, height: F64) -> Slice {
+  Slice { layout, contact, width, height, water_line: height * 0.76, scale: width / 4.2 }
 }
 
 fn Slice.ahead(self) -> Spot { heading(@contact.motion.spot().degrees()) }
@@ -23,6 +33,11 @@ fn Slice.project(self, point: Point) -> Pixel {
   Pixel { x: @width / 2.0 + along * @scale, y: @water_line - point.z * @scale, scale: @scale }
 }
 
+// The place on the map that's shown this many pixels from the left edge.
+fn Slice.spot_at(self, x: F64) -> Spot {
+  @contact.place.spot() + @ahead() * ((x - @width / 2.0) / @scale)
+}
+
 // The pixel that lies this many meters from the contact, at an angle above the way ahead.
 fn Slice.ray(self, degrees: F64, meters: F64) -> Pixel {
   way = heading(degrees) * meters
@@ -30,10 +45,10 @@ fn Slice.ray(self, degrees: F64, meters: F64) -> Pixel {
 }
 
 pub fn Slice.draw_water(self, pen: Pen, surface: Surface) {
-  pen.fill_style = "#12343d"
+  pen.fill_style = backdrop
   pen.fill_rect(0, 0, @width, @height)
   top = List.filled_by(141, i => {
-    spot = @contact.place.spot() + @ahead() * ((F64(i) / 140.0 - 0.5) * @width / @scale)
+    spot = @spot_at(F64(i) / 140.0 * @width)
     @project(spot.at_height(surface.at(spot).height))
   })
 
@@ -46,6 +61,17 @@ pub fn Slice.draw_water(self, pen: Pen, surface: Surface) {
   pen.fill_style = depths
   pen.fill()
   brush.stroke(pen, top, 2.0, "#bfeeff")
+  @draw_land(pen)
+}
+
+// A surface's waves go on past the shore, so the land is drawn over them, crests and all.
+fn Slice.draw_land(self, pen: Pen) {
+  for bank in banks.across(@layout, @width, x => @spot_at(x)) {
+    pen.fill_style = backdrop
+    pen.fill_rect(bank.left, 0, bank.width, @water_line)
+    pen.fill_style = banks.grass
+    pen.fill_rect(bank.left, @water_line, bank.width, @height - @water_line)
+  }
 }
 
 // The wedge holds every path that's flat enough to skip, and it tilts with the water.

@@ -1,26 +1,29 @@
 // The whole shot from the side, as a strip above the close-up. Its heights are stretched.
 import browser
-import ../layout { Layout, Obstacle, bough_thickness, green_radius, log_radius, log_top }
+import ../layout { Layout, Obstacle, bough_thickness, green_radius, log_radius, log_top, tee_height, tee_radius }
 import ../shot { Shot }
-import ../vector { Point }
+import ../vector { Point, Spot }
 import ../water { Time }
+import ./banks
 import ./brush { Pen }
 import ./camera { Pixel }
 
 pub data Strip { layout: Layout, width: F64, height: F64 }
 
+// The strip starts this many meters behind the tee.
+const margin = 1.0
+
+fn Strip.scale(self) -> F64 { @width / (@layout.cup.x + green_radius + 2.0 * margin) }
+
 fn Strip.project(self, point: Point) -> Pixel {
-  scale = @width / (@layout.cup.x + green_radius + 2.0)
   floor = @height - 22.0
-  Pixel { x: (point.x + 1.0) * scale, y: floor - point.z * floor / 1.5, scale }
+  Pixel { x: (point.x + margin) * @scale(), y: floor - point.z * floor / 1.5, scale: @scale() }
 }
 
 pub fn Strip.draw(self, pen: Pen, shot: Shot, shown: Int, time: Time) {
   pen.fill_style = "#0b232a"
   pen.fill_rect(0, 0, @width, @height)
-  @draw_block(pen, Point { x: -1.0 }, Point { x: 99.0, z: -1.0 }, "#17506f")
-  @draw_block(pen, Point { x: -1.0, z: 0.5 }, Point { x: 1.0, z: -1.0 }, "#4f9147")
-  @draw_block(pen, Point { x: @layout.cup.x - green_radius }, Point { x: 99.0, z: -1.0 }, "#4f9147")
+  @draw_ground(pen, shot)
   @draw_block(
     pen,
     Point { x: @layout.cup.x - 0.04, z: 1.0 },
@@ -38,6 +41,33 @@ pub fn Strip.draw(self, pen: Pen, shot: Shot, shown: Int, time: Time) {
 
   ball = @project(shot.place_at(time))
   brush.dot(pen, ball.x, ball.y - 3.0, 4.0, brush.gold)
+}
+
+// The ground is what lay under the ball, which may have gone wide of the green.
+fn Strip.draw_ground(self, pen: Pen, shot: Shot) {
+  @draw_block(pen, Point { x: -margin }, Point { x: 99.0, z: -1.0 }, "#17506f")
+  @draw_block(pen, Point { x: -margin, z: tee_height }, Point { x: tee_radius, z: -1.0 }, banks.grass)
+
+  // A ball that has turned back is no guide to what lies ahead.
+  var end = 1
+  while end < shot.path.size and shot.path[end].x >= shot.path[end - 1].x { end += 1 }
+  outward = shot.path[..end]
+  floor = @project(Point {}).y
+  pen.fill_style = banks.grass
+  for bank in banks.across(@layout, @width, x => @spot_on(outward, x / @scale() - margin)) {
+    pen.fill_rect(bank.left, floor, bank.width, @height - floor)
+  }
+}
+
+// Where a path is at this distance from the tee. Past its end, it's taken to head for the cup.
+fn Strip.spot_on(self, outward: [Point], x: F64) -> Spot {
+  if outward.get(outward.partition_point(place => place.x < x)) is some(place) {
+    return Spot { x, y: place.y }
+  }
+
+  end = outward[outward.size - 1]
+  share = if x < @layout.cup.x { (x - end.x) / (@layout.cup.x - end.x) } else { 1.0 }
+  Spot { x, y: end.y + (@layout.cup.y - end.y) * share }
 }
 
 // The ball may have gone round a rock, so those are faint.
