@@ -1,6 +1,8 @@
 // The whole shot from the side, as a strip above the close-up. Its heights are stretched.
 import browser
-import ../layout { Layout, Obstacle, bough_thickness, green_radius, log_radius, log_top, tee_height, tee_radius }
+import ../layout {
+  Layout, Obstacle, bough_thickness, green_radius, log_radius, log_top, tee_height, tee_radius,
+}
 import ../shot { Shot }
 import ../vector { Point, Spot }
 import ../water { Time }
@@ -46,7 +48,12 @@ pub fn Strip.draw(self, pen: Pen, shot: Shot, shown: Int, time: Time) {
 // The ground is what lay under the ball, which may have gone wide of the green.
 fn Strip.draw_ground(self, pen: Pen, shot: Shot) {
   @draw_block(pen, Point { x: -margin }, Point { x: 99.0, z: -1.0 }, "#17506f")
-  @draw_block(pen, Point { x: -margin, z: tee_height }, Point { x: tee_radius, z: -1.0 }, banks.grass)
+  @draw_block(
+    pen,
+    Point { x: -margin, z: tee_height },
+    Point { x: tee_radius, z: -1.0 },
+    banks.grass,
+  )
 
   // A ball that has turned back is no guide to what lies ahead.
   var end = 1
