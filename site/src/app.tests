@@ -161,6 +161,18 @@ test "the help opens, and keys don't reach the game behind it" {
   expect tab.is_visible("Throw the pebble") and settings(tab)[0] == "straight"
 }
 
+test "Space swings even on a focused button, Enter presses it, and the help says so" {
+  set_time_limit(120s)
+  tab = open_game()
+  tab.press_in("How to play", "space")
+  expect tab.is_disabled("Swing") and tab.count(css("dialog")) == 0
+  tab.press_in("How to play", "enter")
+  expect tab.has_text(
+    css("dialog"),
+    "Outside a dialog Space always swings, and Enter presses the focused button.",
+  )
+}
+
 test "the controls fit on a phone, either way up" {
   tab = open_game()
   for (width, height) in [(360, 700), (780, 360)] {

@@ -29,6 +29,10 @@ pub view Help() {
           "Hold Swing, or Space, to slow the water. Watch the dotted line, and let go to hit."
         </li>
         <li>
+          <b>"Space and Enter. "</b>
+          "Outside a dialog Space always swings, and Enter presses the focused button."
+        </li>
+        <li>
           <b>"Stuck? "</b>
           "The caddie sets up a shot that works, and calls the moment to swing."
         </li>

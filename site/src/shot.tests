@@ -1,5 +1,6 @@
 import ./course { HoleNumber, hole }
 import ./outcome
+import ./play { Play }
 import ./vector { Spot }
 import ./water { Ripple, Splash }
 
@@ -119,4 +120,33 @@ test "the forecast ends just after the second contact, or at an obstacle" {
   blocked =
     Shot.forecast(Layout { ..long_pond, obstacles: [:log(8.0, -3.0, 3.0)] }, Pond {}, Launch {}, 0)
   expect blocked.knock?.time == blocked.end()
+}
+
+// A pebble is thrown into a fresh pond, and the swing comes at `time`.
+fn shot_after_pebble(number: HoleNumber, pebble: Spot, time: Size, launch: Launch) -> Shot {
+  var play = Play(hole(number))
+  play.throw_pebble(pebble)
+  play.advance(time)
+  play.swing(launch)
+  play.shot else panic("the ball was hit")
+}
+
+fn height_over_water(shot: Shot, time: Time) -> F64 {
+  place = shot.place_at(time)
+  place.z - shot.wake.pond.surface(time).at(place.spot()).height
+}
+
+test "a hop of under a centimeter earns a skip" {
+  launch = Launch { aim: 65, loft: 30, speed: 137, spin: 1500 }
+  shot = shot_after_pebble(2, Spot { x: 11.5, y: -3.5 }, 3500, launch)
+  expect shot.ending == :holed and shot.skips() == 7
+
+  var low_hops = 0
+  for i in 1..7 {
+    (from, to) = (shot.contacts()[i - 1].time, shot.contacts()[i].time)
+    heights = List.filled_by(to - from, elapsed => height_over_water(shot, from + elapsed))
+    if heights.all(height => height < 0.01) { low_hops += 1 }
+  }
+
+  expect low_hops == 2
 }
