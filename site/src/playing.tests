@@ -1,5 +1,6 @@
 // Steps that the page tests share.
 import test_tabs { BrowserTab, becomes_true, css, open_blank_tab }
+import ./course { HoleNumber, hole }
 
 // A small window and few frames keep the tests quick. Neither changes what a shot does.
 pub fn open_game(has_touch: Bool = false) -> BrowserTab {
@@ -8,6 +9,13 @@ pub fn open_game(has_touch: Bool = false) -> BrowserTab {
   tab.resize(720, 540)
   tab.visit("/")
   tab.set_frame_rate(5)
+  tab
+}
+
+pub fn open_hole(number: HoleNumber) -> BrowserTab {
+  tab = open_game()
+  tab.click("Holes")
+  tab.click("{number}. {hole(number).name}")
   tab
 }
 

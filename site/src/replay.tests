@@ -1,8 +1,8 @@
 import test_tabs { BrowserTab, TestColor, css, wait }
-import ./course { hole }
+import ./course { HoleNumber, hole }
 import ./launch { Launch }
 import ./vector { heading }
-import ./playing { degrees_in, open_game, result, set_launch, water_level }
+import ./playing { degrees_in, open_game, open_hole, result, set_launch, skip_count, water_level }
 
 with test_tabs
 
@@ -10,8 +10,8 @@ fn column(tab: BrowserTab, number: Int) -> List<Text> {
   tab.texts(css("tbody td:nth-child({number})"))
 }
 
-fn replay_of(aim: Int, loft: Int, speed: Int, spin: Int) -> BrowserTab {
-  tab = open_game()
+fn replay_of(aim: Int, loft: Int, speed: Int, spin: Int, on_hole: HoleNumber = 1) -> BrowserTab {
+  tab = open_hole(on_hole)
   set_launch(tab, aim, loft, speed, spin)
   tab.click("Swing")
   _ = result(tab)
@@ -189,4 +189,35 @@ test "the replay shows water where the ball had water, and grass where it had gr
 
   for contact in shot.contacts() { expect not is_grass(strip_color(tab, shot, contact.place.x)) }
   expect is_grass(strip_color(tab, shot, shot.last_place().x)) == (shot.ending != :sank)
+}
+
+fn heading_and_reason(tab: BrowserTab) -> List<Text> { tab.texts(css("dialog h2, #last-reason")) }
+
+test "the replay of a ball that hit the log names it, and lists the knock between the contacts" {
+  set_time_limit(120s)
+  tab = replay_of(-60, 10, 150, 5000, on_hole: 3)
+  expect heading_and_reason(tab) == [
+    "The ball hit the log",
+    "That knocked it down. It was down to 2.4 m/s, and a skip needs 5.5.",
+  ]
+  expect column(tab, 6) == ["Skipped", "Hit the log", "Sank: too slow"]
+  expect column(tab, 1) == ["1", "", "2"] and column(tab, 2) == ["14.9 m/s", "", "2.4 m/s"]
+  tab.click("Contact 2")
+  expect tab.is_visible("Contact 2 of 2") and skip_count(tab) == "1 skip, 2 needed"
+}
+
+test "the replay of a ball that hit the rock names it" {
+  set_time_limit(120s)
+  tab = replay_of(0, 20, 140, 3000, on_hole: 5)
+  expect heading_and_reason(tab)[0] == "The ball hit the rock"
+  expect skip_count(tab) == "1 skip, 3 needed"
+}
+
+test "a knock by the branches comes before the only contact" {
+  set_time_limit(120s)
+  tab = replay_of(0, 160, 180, 3000)
+  expect heading_and_reason(tab)[0] == "The ball hit the branches"
+  expect column(tab, 6) == ["Hit the branches", "Sank: too steep"] and column(tab, 1) == ["", "1"]
+  expect degrees_in(column(tab, 4)[1]).is_near(77.0, 0.5) and column(tab, 5) == ["", "13.0°"]
+  expect tab.is_visible("Contact 1 of 1") and skip_count(tab) == "0 skips, 3 needed"
 }
