@@ -54,8 +54,8 @@ pub view Replay(shot: Shot) {
   <dialog.Dialog class="replay dark" aria-label="Replay" on.close={game.close_panel()}>
     <header>
       <hgroup>
-        <h2>"The last contact {words.verdict(shot.contacts()[@last].verdict())}"</h2>
-        <p id="last-reason">{words.reason(shot.contacts()[@last].impact())}</p>
+        <h2>{words.replay_heading(shot)}</h2>
+        <p id="last-reason">{words.whole_reason(shot)}</p>
       </hgroup>
       <button on.click={game.close_panel()}>"Close"</button>
     </header>

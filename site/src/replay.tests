@@ -221,3 +221,26 @@ test "a knock by the branches comes before the only contact" {
   expect degrees_in(column(tab, 4)[1]).is_near(77.0, 0.5) and column(tab, 5) == ["", "13.0°"]
   expect tab.is_visible("Contact 1 of 1") and skip_count(tab) == "0 skips, 3 needed"
 }
+
+test "any shot's replay has each contact once, and any knock in its place among them" (
+  number: HoleNumber,
+  launch: Launch,
+) {
+  set_time_limit(120s)
+  shot = Shot.played(hole(number).layout, hole(number).pond(), launch, 0)
+
+  // Within a millisecond, a ball meets an obstacle before it meets the water.
+  var happened = List<Text>()
+  for time in 0..=shot.end() {
+    if shot.knock is some(knock) and knock.time == time {
+      happened.push("Hit the {knock.obstacle.name()}")
+    }
+
+    for contact in shot.contacts() {
+      if contact.time == time { happened.push(words.effect(contact.impact())) }
+    }
+  }
+
+  expect lines_of(shot).map(line => line.result) == happened
+  expect words.whole_reason(shot).starts_with("That knocked it down") == (shot.knock is not none)
+}

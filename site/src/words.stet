@@ -1,6 +1,7 @@
 // What the page says about a contact or a shot.
-import ./contact { Impact, Verdict, slowest_skip }
+import ./contact { Contact, Impact, Verdict, slowest_skip }
 import ./course { Hole }
+import ./layout { Obstacle }
 import ./outcome { Outcome }
 import ./shot { Shot }
 
@@ -44,6 +45,23 @@ pub fn reason(impact: Impact) -> Text {
     :too_slow => "It was down to {speed} m/s, and a skip needs {slowest}."
     :too_steep => "It met the water at {angle}°, and its backspin allows only {steepest}°."
   }
+}
+
+fn last_contact(shot: Shot) -> Contact { shot.contacts()[shot.contacts().size - 1] }
+
+pub fn replay_heading(shot: Shot) -> Text {
+  "The last contact {verdict(last_contact(shot).verdict())}"
+}
+
+pub fn whole_reason(shot: Shot) -> Text { reason(last_contact(shot).impact()) }
+
+// The replay names an obstacle just when the ball hit it, and so does the report of a sinking.
+pub proof fn only_what_was_hit_is_named(shot: Shot, obstacle: Obstacle) {
+  require shot.contacts().size > 0
+
+  spec was_hit = shot.knock is some(knock) and knock.obstacle.name() == obstacle.name()
+  claim (replay_heading(shot) == "The ball hit the {obstacle.name()}") == was_hit
+  claim (headline(shot, :sank) == "Hit the {obstacle.name()}") == was_hit
 }
 
 pub fn headline(shot: Shot, outcome: Outcome) -> Text {
