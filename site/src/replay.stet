@@ -125,11 +125,20 @@ fn draw_profile(canvas: HTMLCanvasElement, shot: Shot, frame: Int) {
   strip.draw(pen, shot, reel.contact_index(frame), reel.time_at(shot, frame))
 }
 
-data Line { index: Int, speed: Text, ramp: Text, angle: Text, limit: Text, result: Text }
+// A knock isn't a contact, so its line has no index and no figures.
+data Line {
+  index: Int? = none,
+  speed: Text = "",
+  ramp: Text = "",
+  angle: Text = "",
+  limit: Text = "",
+  result: Text,
+}
+
 Line is fields.Fields
 
 fn lines_of(shot: Shot) -> List<Line> {
-  List.filled_by(shot.contacts().size, index => {
+  var lines = List.filled_by(shot.contacts().size, index => {
     impact = shot.contacts()[index].impact()
     Line {
       index,
@@ -140,6 +149,13 @@ fn lines_of(shot: Shot) -> List<Line> {
       result: words.effect(impact),
     }
   })
+
+  if shot.knock is some(knock) {
+    earlier = shot.contacts().count(contact => contact.time < knock.time)
+    lines.insert(earlier, Line { result: "Hit the {knock.obstacle.name()}" })
+  }
+
+  lines
 }
 
 view Contacts(shot: Shot, shown: Int, on.choose: Int) {
@@ -153,24 +169,24 @@ view Contacts(shot: Shot, shown: Int, on.choose: Int) {
   ]
   live table = data_table.table(
     lines_of(shot),
-    line => "{line.index}",
+    line => if line.index is some(index) { "{index}" } else { "knock" },
     @columns,
     query: data_table.Query { page_size: 100 },
   )
 
   <data_table.Table table={@table} label="Contacts" class="contacts" cards={false}>
     view cell(line, field) {
-      if field == "index" {
+      if field != "index" {
+        "{@table.cell_text(line, field)}"
+      } else if line.index is some(index) {
         <button
           class="link row-link"
-          aria-label="Contact {line.index + 1}"
-          aria-current={line.index == shown}
-          on.click={on.choose(line.index)}
+          aria-label="Contact {index + 1}"
+          aria-current={index == shown}
+          on.click={on.choose(index)}
         >
-          "{line.index + 1}"
+          "{index + 1}"
         </button>
-      } else {
-        "{@table.cell_text(line, field)}"
       }
     }
   </data_table.Table>

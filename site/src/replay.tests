@@ -1,7 +1,8 @@
 import test_tabs { BrowserTab, TestColor, css, wait }
 import ./course { HoleNumber, hole }
 import ./launch { Launch }
-import ./vector { heading }
+import ./play { Play }
+import ./vector { Spot, heading }
 import ./playing { degrees_in, open_game, open_hole, result, set_launch, skip_count, water_level }
 
 with test_tabs
@@ -242,5 +243,30 @@ test "any shot's replay has each contact once, and any knock in its place among 
   }
 
   expect lines_of(shot).map(line => line.result) == happened
+  expect lines_of(shot).filter_map(line => line.index)
+    == List.filled_by(shot.contacts().size, i => i)
   expect words.whole_reason(shot).starts_with("That knocked it down") == (shot.knock is not none)
+}
+
+test "a knock comes before a contact in the same millisecond" {
+  launch = Launch { aim: -20, loft: 74, speed: 153, spin: 4300 }
+  shot = Shot.played(hole(3).layout, hole(3).pond(), launch, 0)
+  expect shot.knock?.time == shot.contacts()[0].time
+  expect lines_of(shot).map(line => line.result) == ["Hit the log", "Sank: too slow"]
+  expect words.whole_reason(shot).starts_with("That knocked it down. It was down to")
+}
+
+test "a knock over the bank comes after the last contact" {
+  var play = Play(hole(7))
+  for delay in [1200, 1300, 800, 1100, 1400] {
+    play.throw_pebble(Spot { x: 9.0, y: -1.0 })
+    play.advance(delay)
+  }
+
+  play.swing(Launch { aim: -148, loft: 11, speed: 177, spin: 3400 })
+  shot = play.shot else panic("the ball was hit")
+  expect shot.ending == :stopped and lines_of(shot).last()?.result == "Hit the branches"
+  expect words.replay_heading(shot) == "The ball hit the branches"
+  expect words.whole_reason(shot)
+    .starts_with("That knocked it down on the grass, after a contact that held. It met")
 }

@@ -50,10 +50,18 @@ pub fn reason(impact: Impact) -> Text {
 fn last_contact(shot: Shot) -> Contact { shot.contacts()[shot.contacts().size - 1] }
 
 pub fn replay_heading(shot: Shot) -> Text {
+  if shot.knock is some(knock) { return "The ball hit the {knock.obstacle.name()}" }
   "The last contact {verdict(last_contact(shot).verdict())}"
 }
 
-pub fn whole_reason(shot: Shot) -> Text { reason(last_contact(shot).impact()) }
+// This follows a heading that names any obstacle.
+pub fn whole_reason(shot: Shot) -> Text {
+  last = last_contact(shot)
+  why = reason(last.impact())
+  knock = shot.knock else return why
+  if knock.time <= last.time { return "That knocked it down. {why}" }
+  "That knocked it down on the grass, after a contact that held. {why}"
+}
 
 // The replay names an obstacle just when the ball hit it, and so does the report of a sinking.
 pub proof fn only_what_was_hit_is_named(shot: Shot, obstacle: Obstacle) {
@@ -84,9 +92,6 @@ pub fn detail(shot: Shot, outcome: Outcome, hole: Hole) -> Text {
     :made(_) | :missed_green => "It stopped {gap} m from the cup."
     :too_few_skips =>
       "It got there with {shot.skips()} of the {hole.skips_needed} skips that this hole needs."
-    :sank => {
-      why = reason(shot.contacts()[shot.contacts().size - 1].impact())
-      if shot.knock is not none { "That knocked it down. {why}" } else { why }
-    }
+    :sank => whole_reason(shot)
   }
 }
