@@ -270,3 +270,30 @@ test "a knock over the bank comes after the last contact" {
   expect words.whole_reason(shot)
     .starts_with("That knocked it down on the grass, after a contact that held. It met")
 }
+
+const wood = TestColor { r: 168, g: 122, b: 78, a: 255 }
+const stone = TestColor { r: 125, g: 128, b: 126, a: 255 }
+const leaves = TestColor { r: 92, g: 156, b: 76, a: 255 }
+
+// A knocked ball is on its way back, so what it hit is behind it.
+test "the close-up shows the log or the rock beside the falling ball" {
+  set_time_limit(120s)
+  (tab, color) = if each(true, false) {
+    (replay_of(-60, 10, 150, 5000, on_hole: 3), wood)
+  } else {
+    (replay_of(0, 20, 140, 3000, on_hole: 5), stone)
+  }
+
+  tab.click("Contact 2")
+  wait(200ms)
+  expect closeup_color(tab, -0.5, 0.2) == color and closeup_color(tab, 0.5, 0.2) != color
+}
+
+test "the close-up reaches up to the branches that knocked the ball down" {
+  set_time_limit(120s)
+  tab = replay_of(0, 160, 180, 3000)
+  tab.click("Contact 1")
+  wait(200ms)
+  width = tab.bounding_box(css("#closeup")).width
+  expect List.filled_by(40, i => tab.color_at(css("#closeup"), F64(i) / 80.0 * width, 2.0)).has(leaves)
+}
