@@ -1,8 +1,9 @@
 import test_tabs { BrowserTab, TestColor, css, wait }
 import ./course { HoleNumber, hole }
 import ./launch { Launch }
+import ./layout { Obstacle }
 import ./play { Play }
-import ./vector { Spot, heading }
+import ./vector { Point, Spot, heading }
 import ./playing { degrees_in, open_game, open_hole, result, set_launch, skip_count, water_level }
 
 with test_tabs
@@ -295,5 +296,68 @@ test "the close-up reaches up to the branches that knocked the ball down" {
   tab.click("Contact 1")
   wait(200ms)
   width = tab.bounding_box(css("#closeup")).width
-  expect List.filled_by(40, i => tab.color_at(css("#closeup"), F64(i) / 80.0 * width, 2.0)).has(leaves)
+  expect List
+    .filled_by(40, i => tab.color_at(css("#closeup"), F64(i) / 80.0 * width, 2.0))
+    .has(leaves)
+}
+
+// What's at a point, by the obstacles' own measurements.
+fn stuff_at(obstacles: [Obstacle], at: Point) -> TestColor? {
+  for obstacle in obstacles {
+    match obstacle {
+      :bough(x, clearance) if (at.x - x).abs() < 0.3 and at.y > -3.6 and at.z > clearance =>
+        return leaves
+      :log(x, right, left) if right < at.y < left and (at.x - x).hypot(at.z - 0.18) < 0.24 =>
+        return wood
+      :rock(center, radius, height)
+        if (at.spot().distance_to(center) / radius).hypot(at.z / height) < 1.0 => return stone
+      else => continue
+    }
+  }
+
+  none
+}
+
+// This is the air, the water or the wedge, and not a ball, a line or a label.
+fn is_empty_space(color: TestColor) -> Bool { color.r < 70 and color.b > color.r + 40 }
+
+test "the close-up has an obstacle just where the hole has one" {
+  set_time_limit(120s)
+
+  // These hit a log, a rock and a rock's side, and pass under branches and beside a rock.
+  (number, launch, index): (HoleNumber, Launch, Int) = each(
+    (3, Launch { aim: -60, loft: 10, speed: 150, spin: 5000 }, 1),
+    (5, Launch { speed: 140 }, 1),
+    (5, Launch { aim: 68, speed: 140 }, 1),
+    (3, Launch { aim: -60, loft: 10, speed: 150, spin: 5000 }, 0),
+    (5, Launch { aim: -100, speed: 140 }, 1),
+  )
+  shot = Shot.played(hole(number).layout, hole(number).pond(), launch, 0)
+  tab = replay_of(launch.aim, launch.loft, launch.speed, launch.spin, on_hole: number)
+  tab.resize(390, 800)
+  tab.click("Contact {index + 1}")
+  wait(200ms)
+
+  contact = shot.contacts()[index]
+  ahead = heading(contact.motion.spot().degrees())
+  for step in -13..=13 {
+    for up in [0.15, 0.35, 0.5, 0.8, 1.0] {
+      along = F64(step) * 0.15
+
+      // The slice is as thick as the ball, and a place that's within 3 cm of an edge may go either
+      // way.
+      near = [-0.03, 0.03].map(off => {
+        [-0.1, 0.0, 0.1]
+          .filter_map(aside => {
+            spot = contact.place.spot() + ahead * (along + off) + ahead.turned_left() * aside
+            stuff_at(shot.layout.obstacles, spot.at_height(up))
+          })
+          .first()
+      })
+
+      color = closeup_color(tab, along, up)
+      if near.all(stuff => stuff is not none) { expect not is_empty_space(color) }
+      if [wood, stone, leaves].has(color) { expect near.has(color) }
+    }
+  }
 }
