@@ -111,8 +111,9 @@ fn draw_closeup(canvas: HTMLCanvasElement, shot: Shot, frame: Int) {
 
   (pen, width, height) = brush.prepare(canvas)
   time = reel.time_at(shot, frame)
-  slice = Slice(shot.layout, shot.contacts()[reel.contact_index(frame)], width, height)
+  slice = Slice.of(shot, reel.contact_index(frame), width, height)
   slice.draw_water(pen, shot.wake.pond.surface(time))
+  slice.draw_obstacles(pen)
   slice.draw_angles(pen)
   slice.draw_spray(pen, time)
   slice.draw_ball(pen, shot, time)

@@ -1,7 +1,7 @@
 // A slice through the water along the ball's path, at one contact. Heights and angles are to scale.
 import browser
 import ../contact { Contact }
-import ../layout { Layout, ball_radius }
+import ../layout { Layout, Obstacle, ball_radius }
 import ../shot { Shot }
 import ../vector { Point, Spot, heading }
 import ../water { Surface, Time }
@@ -9,6 +9,7 @@ import ../words
 import ./banks
 import ./brush { Pen }
 import ./camera { Pixel }
+import ./solids
 
 const backdrop = "#12343d"
 
@@ -24,6 +25,19 @@ pub data Slice {
 
 pub fn Slice.new(layout: Layout, contact: Contact, width: F64, height: F64) -> Slice {
   Slice { layout, contact, width, height, water_line: height * 0.76, scale: width / 4.2 }
+}
+
+// The close-up of one of a shot's contacts. Branches may hang above the top of the picture, so it
+// stands back far enough to show those that knocked the ball down.
+pub fn Slice.of(shot: Shot, index: Int, width: F64, height: F64) -> Slice {
+  var slice = Slice(shot.layout, shot.contacts()[index], width, height)
+  if shot.knock is some(knock) and knock.time <= slice.contact.time {
+    if knock.obstacle is :bough(_, clearance) {
+      slice.scale = min(slice.scale, slice.water_line / (clearance + 0.5))
+    }
+  }
+
+  slice
 }
 
 fn Slice.ahead(self) -> Spot { heading(@contact.motion.spot().degrees()) }
@@ -72,6 +86,37 @@ fn Slice.draw_land(self, pen: Pen) {
     pen.fill_style = banks.grass
     pen.fill_rect(bank.left, @water_line, bank.width, @height - @water_line)
   }
+}
+
+pub fn Slice.draw_obstacles(self, pen: Pen) {
+  for obstacle in @layout.obstacles {
+    color = match obstacle {
+      :bough(..) => "#5c9c4c"
+      :log(..) => "#a87a4e"
+      :rock(..) => "#7d807e"
+    }
+
+    brush.fill(pen, @outline(obstacle), color)
+  }
+}
+
+// The part of an obstacle that lies in the slice. A slice is as thick as the ball, so that it has
+// even a rock that the ball only grazed.
+fn Slice.outline(self, obstacle: Obstacle) -> List<Pixel> {
+  aside = @ahead().turned_left() * ball_radius
+  var tops = List<Pixel>(), bottoms = List<Pixel>(), x = 0.0
+  while x <= @width {
+    spot = @spot_at(x)
+    spans = [spot - aside, spot, spot + aside].filter_map(it => solids.span_at(obstacle, it))
+    if spans.map(span => span.top).max() is some(top) { tops.push(@project(spot.at_height(top))) }
+    if spans.map(span => span.bottom).min() is some(bottom) {
+      bottoms.push(@project(spot.at_height(bottom)))
+    }
+
+    x += 1.0
+  }
+
+  tops + bottoms.reversed()
 }
 
 // The wedge holds every path that's flat enough to skip, and it tilts with the water.

@@ -1,3 +1,5 @@
+import ../course { HoleNumber, hole }
+import ../launch { Launch }
 import ../vector { velocity }
 import ../water { Water }
 
@@ -12,4 +14,24 @@ test "the slice runs along the ball's path, whichever way that goes" (left: Bear
   // A meter is 100 pixels. A tenth of a second earlier, the ball was 87 cm back and 50 cm up.
   before = slice.project(place - motion * 0.1)
   expect before.x.is_near(210.0 - 86.6, 0.01) and before.y.is_near(76.0 - 50.0, 0.01)
+}
+
+// The close-up's sizes on a small phone, a larger one, one on its side, and a desktop.
+const canvases = [(275.0, 136.0), (345.0, 136.0), (714.0, 187.0), (814.0, 216.0)]
+
+test "whatever knocked a ball into the water is in its last close-up, where they met" (
+  number: HoleNumber,
+  launch: Launch,
+) {
+  set_time_limit(120s)
+  shot = Shot.played(hole(number).layout, hole(number).pond(), launch, 0)
+  knock = shot.knock else return
+  for (width, height) in canvases {
+    slice = Slice.of(shot, shot.contacts().size - 1, width, height)
+    ball = slice.project(shot.place_at(knock.time))
+    beside =
+      slice.outline(knock.obstacle).filter(pixel => (pixel.x - ball.x).abs() < 0.13 * slice.scale)
+    expect 0.0 < ball.x < width
+    expect beside.any(pixel => pixel.y > 20.0) and beside.any(pixel => pixel.y < slice.water_line)
+  }
 }
