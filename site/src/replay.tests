@@ -276,8 +276,7 @@ const wood = TestColor { r: 168, g: 122, b: 78, a: 255 }
 const stone = TestColor { r: 125, g: 128, b: 126, a: 255 }
 const leaves = TestColor { r: 92, g: 156, b: 76, a: 255 }
 
-// A knocked ball is on its way back, so what it hit is behind it.
-test "the close-up shows the log or the rock beside the falling ball" {
+test "the close-up shows the log or the rock beside the falling ball, toward the green" {
   set_time_limit(120s)
   (tab, color) = if each(true, false) {
     (replay_of(-60, 10, 150, 5000, on_hole: 3), wood)
@@ -287,7 +286,7 @@ test "the close-up shows the log or the rock beside the falling ball" {
 
   tab.click("Contact 2")
   wait(200ms)
-  expect closeup_color(tab, -0.5, 0.2) == color and closeup_color(tab, 0.5, 0.2) != color
+  expect closeup_color(tab, 0.5, 0.2) == color and closeup_color(tab, -0.5, 0.2) != color
 }
 
 test "the close-up reaches up to the branches that knocked the ball down" {
@@ -297,7 +296,7 @@ test "the close-up reaches up to the branches that knocked the ball down" {
   wait(200ms)
   width = tab.bounding_box(css("#closeup")).width
   expect List
-    .filled_by(40, i => tab.color_at(css("#closeup"), F64(i) / 80.0 * width, 2.0))
+    .filled_by(40, i => tab.color_at(css("#closeup"), F64(40 + i) / 80.0 * width, 2.0))
     .has(leaves)
 }
 
@@ -338,8 +337,9 @@ test "the close-up has an obstacle just where the hole has one" {
   tab.click("Contact {index + 1}")
   wait(200ms)
 
+  // The green is on the right, even if the ball has been knocked back.
   contact = shot.contacts()[index]
-  ahead = heading(contact.motion.spot().degrees())
+  ahead = heading((contact.motion.y / contact.motion.x).atan().to_degrees())
   for step in -13..=13 {
     for up in [0.15, 0.35, 0.5, 0.8, 1.0] {
       along = F64(step) * 0.15

@@ -21,17 +21,22 @@ pub data Slice {
   height: F64,
   water_line: F64,
   scale: F64,
+  // This is -1 if the ball comes to its contact from the right.
+  facing: F64 = 1.0,
 }
 
 pub fn Slice.new(layout: Layout, contact: Contact, width: F64, height: F64) -> Slice {
   Slice { layout, contact, width, height, water_line: height * 0.76, scale: width / 4.2 }
 }
 
-// The close-up of one of a shot's contacts. Branches may hang above the top of the picture, so it
-// stands back far enough to show those that knocked the ball down.
+// The close-up of one of a shot's contacts.
 pub fn Slice.of(shot: Shot, index: Int, width: F64, height: F64) -> Slice {
   var slice = Slice(shot.layout, shot.contacts()[index], width, height)
   if shot.knock is some(knock) and knock.time <= slice.contact.time {
+    // The ball is on its way back, and the green stays on the right, as it is in the strip.
+    slice.facing = -1.0
+
+    // Branches may hang above the top of the usual picture.
     if knock.obstacle is :bough(_, clearance) {
       slice.scale = min(slice.scale, slice.water_line / (clearance + 0.5))
     }
@@ -43,13 +48,13 @@ pub fn Slice.of(shot: Shot, index: Int, width: F64, height: F64) -> Slice {
 fn Slice.ahead(self) -> Spot { heading(@contact.motion.spot().degrees()) }
 
 fn Slice.project(self, point: Point) -> Pixel {
-  along = (point.spot() - @contact.place.spot()).dot(@ahead())
+  along = (point.spot() - @contact.place.spot()).dot(@ahead()) * @facing
   Pixel { x: @width / 2.0 + along * @scale, y: @water_line - point.z * @scale, scale: @scale }
 }
 
 // The place on the map that's shown this many pixels from the left edge.
 fn Slice.spot_at(self, x: F64) -> Spot {
-  @contact.place.spot() + @ahead() * ((x - @width / 2.0) / @scale)
+  @contact.place.spot() + @ahead() * ((x - @width / 2.0) / @scale * @facing)
 }
 
 // The pixel that lies this many meters from the contact, at an angle above the way ahead.
