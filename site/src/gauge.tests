@@ -43,3 +43,14 @@ test "the ball meets just what the gauge showed as it was hit" {
   expect degrees_in(shown[0]).abs() > 1.0
     and tab.texts(css("tbody tr:first-child td"))[2..5] == shown
 }
+
+test "an angle that's just too steep doesn't read as its limit, in the gauge or the replay" {
+  set_time_limit(120s)
+  tab = open_game()
+  set_launch(tab, 0, 49, 109, 1800)
+  expect tab.texts(css(".gauge dd"))[1..] == ["16.6003°", "16.6000°"]
+  tab.click("Swing")
+  _ = result(tab)
+  tab.click("Replay")
+  expect tab.texts(css("tbody td"))[3..] == ["16.6003°", "16.6000°", "Sank: too steep"]
+}

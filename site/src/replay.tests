@@ -361,3 +361,22 @@ test "the close-up has an obstacle just where the hole has one" {
     }
   }
 }
+
+fn replay_of_near_miss() -> BrowserTab {
+  tab = open_game()
+  tab.set_frame_rate(10)
+  wait(300ms)
+  tab.click("Swing")
+  expect result(tab)[0] == "Sank after 6 skips"
+  tab.click("Replay")
+  tab
+}
+
+test "a ball that was just too slow doesn't read as fast enough" {
+  set_time_limit(120s)
+  tab = replay_of_near_miss()
+  expect heading_and_reason(tab)
+    == ["The last contact was too slow", "It was down to 5.49 m/s, and a skip needs 5.50."]
+  expect column(tab, 6) == List<Text>.filled(6, "Skipped") + ["Sank: too slow"]
+  expect column(tab, 2)[6] == "5.49 m/s"
+}
