@@ -11,6 +11,7 @@ pub view Gauge() {
 
   contact = @first else return
   impact = contact.impact()
+  figures = words.figures(impact)
 
   <aside class="gauge glass" aria-label="The first contact, if you swung now">
     <canvas
@@ -22,9 +23,9 @@ pub view Gauge() {
       <div><dt>"Ramp"</dt><dd>{words.signed_degrees(impact.ramp)}</dd></div>
       <div class.bad={impact.verdict() == :too_steep}>
         <dt>"Angle"</dt>
-        <dd>{words.degrees(impact.angle())}</dd>
+        <dd>{figures.angle}</dd>
       </div>
-      <div><dt>"Limit"</dt><dd>{words.degrees(impact.steepest_skip())}</dd></div>
+      <div><dt>"Limit"</dt><dd>{figures.limit}</dd></div>
     </dl>
   </aside>
 }

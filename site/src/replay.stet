@@ -141,12 +141,13 @@ Line is fields.Fields
 fn lines_of(shot: Shot) -> List<Line> {
   var lines = List.filled_by(shot.contacts().size, index => {
     impact = shot.contacts()[index].impact()
+    figures = words.figures(impact)
     Line {
       index,
-      speed: words.pace(impact.speed),
+      speed: figures.speed,
       ramp: words.signed_degrees(impact.ramp),
-      angle: words.degrees(impact.angle()),
-      limit: words.degrees(impact.steepest_skip()),
+      angle: figures.angle,
+      limit: figures.limit,
       result: words.effect(impact),
     }
   })

@@ -19,6 +19,17 @@ fn compared(figure: F64, limit: F64) -> (Text, Text) {
   (figure.to_fixed(places), limit.to_fixed(places))
 }
 
+// What a contact was judged on, as the table, the close-up and the gauge all show it.
+pub data Figures { speed: Text, angle: Text, limit: Text }
+
+pub fn figures(impact: Impact) -> Figures {
+  Figures {
+    speed: pace(impact.speed),
+    angle: degrees(impact.angle()),
+    limit: degrees(impact.steepest_skip()),
+  }
+}
+
 pub table verdict(of: Verdict) -> Str {
   :held      => "held"
   :too_slow  => "was too slow"

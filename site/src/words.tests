@@ -14,6 +14,26 @@ test "a near miss isn't rounded up to its limit" {
     == "It was down to 5.48 m/s, and a skip needs 5.50."
 }
 
+fn number_in(text: Str) -> F64 {
+  text.replace("°", "").replace(" m/s", "").to_float() else panic("that isn't a figure")
+}
+
+// A gap between a figure and its limit, from a ten-thousandth to nearly one, or none at all.
+data Gap { digits: Int, places: Int } where -99 <= digits <= 99 and 2 <= places <= 4
+
+fn Gap.size(self) -> F64 { F64(@digits) / F64(10.pow(@places)) }
+
+test "a figure reads as failing just when it fails" (slower: Gap, steeper: Gap, spin: launch.Spin) {
+  limit = 13.0 + F64(spin) / 500.0
+  shown =
+    figures(Impact { speed: 5.5 - slower.size(), descent: limit + steeper.size(), spin: F64(spin) })
+  expect (number_in(shown.speed) < 5.5) == (slower.digits > 0)
+  expect (number_in(shown.angle) > number_in(shown.limit)) == (steeper.digits > 0)
+  expect number_in(shown.speed).is_near(5.5 - slower.size(), 0.0501)
+  expect number_in(shown.angle).is_near(limit + steeper.size(), 0.0501)
+  expect number_in(shown.limit).is_near(limit, 0.0501)
+}
+
 expect [2.34, -0.04, -1.0].map(signed_degrees) == ["+2.3°", "0.0°", "−1.0°"]
 
 fn told(number: course.HoleNumber, launch: Launch) -> Text {

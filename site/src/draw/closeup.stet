@@ -143,26 +143,25 @@ pub fn Slice.draw_angles(self, pen: Pen) {
 }
 
 pub fn Slice.draw_labels(self, pen: Pen) {
-  // The angle and the limit that are written are the two that the contact was judged on.
+  // The figures that are written are those that the contact was judged on.
+  spec judged = words.figures(@contact.impact())
+  claim if succeeds { any brush.label(_, text, _, _, _, _) returned _ { text == judged.angle } }
   claim if succeeds {
-    any brush.label(_, text, _, _, _, _) returned _ {
-      text == words.degrees(@contact.impact().angle())
-    }
+    any brush.label(_, text, _, _, _, _) returned _ { text == "limit {judged.limit}" }
   }
 
   claim if succeeds {
-    any brush.label(_, text, _, _, _, _) returned _ {
-      text == "limit {words.degrees(@contact.impact().steepest_skip())}"
-    }
+    any brush.label(_, text, _, _, _, _) returned _ { text.starts_with(judged.speed) }
   }
 
   impact = @contact.impact()
+  figures = words.figures(impact)
   size = (@width / 58.0).clamp(11.0, 15.0)
   path = @ray(180.0 - impact.descent, 1.7)
   angle_color = if impact.verdict() == :too_steep { brush.coral } else { "white" }
   brush.label(
     pen,
-    words.degrees(impact.angle()),
+    figures.angle,
     max(path.x - size * 1.6, size * 1.8),
     max(path.y, size),
     size,
@@ -172,7 +171,7 @@ pub fn Slice.draw_labels(self, pen: Pen) {
   limit = @ray(180.0 + impact.ramp - impact.steepest_skip(), 1.1)
   brush.label(
     pen,
-    "limit {words.degrees(impact.steepest_skip())}",
+    "limit {figures.limit}",
     limit.x + size * 2.0,
     limit.y - size,
     size,
@@ -180,7 +179,7 @@ pub fn Slice.draw_labels(self, pen: Pen) {
   )
 
   speed_color = if impact.verdict() == :too_slow { brush.coral } else { "white" }
-  facts = "{words.pace(impact.speed)}, on a ramp of {words.signed_degrees(impact.ramp)}"
+  facts = "{figures.speed}, on a ramp of {words.signed_degrees(impact.ramp)}"
   brush.label(pen, facts, @width * 0.56, size * 1.3, size, speed_color)
 }
 
