@@ -104,9 +104,9 @@ button:not(.gold, .link, .glass):hover { background: #25525b }
 
 .report { max-width: 32rem; pointer-events: auto }
 
-.gauge { flex: none; width: 13rem; overflow: hidden }
-.gauge canvas { display: block; width: 100%; height: 3.8rem }
-.gauge dl { display: grid; grid-template-columns: repeat(3, 1fr); gap: 0; margin: 0; padding: 0.3rem 0.4rem 0.4rem; text-align: center }
+.gauge { flex: none; min-width: 13rem; overflow: hidden }
+.gauge canvas { display: block; width: 0; min-width: 100%; height: 3.8rem }
+.gauge dl { display: grid; grid-template-columns: repeat(3, 1fr); gap: 0.3rem; margin: 0; padding: 0.3rem 0.4rem 0.4rem; text-align: center }
 .gauge dl div { display: block }
 .gauge dt { color: var(--pale); font-size: 0.7rem; line-height: 1.2 }
 .gauge dd { margin: 0; font-size: 0.9rem; font-weight: 700; line-height: 1.2 }
@@ -193,7 +193,7 @@ dialog h2 { margin: 0; font-size: 1.5rem }
 
   .shelf { inset: auto 0.5rem 0.4rem }
   .shelf:has(.result:not(.brief)) .gauge, .gauge canvas { display: none }
-  .gauge { width: 10.5rem }
+  .gauge { min-width: 10.5rem }
   .report { flex: 1 }
   .result { padding: 0.5rem 0.75rem }
   .result h3 { font-size: 1.05rem }

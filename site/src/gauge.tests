@@ -49,6 +49,8 @@ test "an angle that's just too steep doesn't read as its limit, in the gauge or 
   tab = open_game()
   set_launch(tab, 0, 49, 109, 1800)
   expect tab.texts(css(".gauge dd"))[1..] == ["16.6003°", "16.6000°"]
+  tab.resize(390, 800)
+  expect not tab.overflows_horizontally(css(".gauge dl"))
   tab.click("Swing")
   _ = result(tab)
   tab.click("Replay")

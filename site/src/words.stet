@@ -22,12 +22,21 @@ fn compared(figure: F64, limit: F64) -> (Text, Text) {
 // What a contact was judged on, as the table, the close-up and the gauge all show it.
 pub data Figures { speed: Text, angle: Text, limit: Text }
 
+// A figure that fails gets enough decimals to be seen to fail.
 pub fn figures(impact: Impact) -> Figures {
-  Figures {
+  var shown = Figures {
     speed: pace(impact.speed),
     angle: degrees(impact.angle()),
     limit: degrees(impact.steepest_skip()),
   }
+
+  if impact.speed < slowest_skip { shown.speed = "{compared(impact.speed, slowest_skip).0} m/s" }
+  if impact.angle() > impact.steepest_skip() {
+    (angle, limit) = compared(impact.angle(), impact.steepest_skip())
+    (shown.angle, shown.limit) = ("{angle}°", "{limit}°")
+  }
+
+  shown
 }
 
 pub table verdict(of: Verdict) -> Str {

@@ -34,6 +34,13 @@ test "a figure reads as failing just when it fails" (slower: Gap, steeper: Gap, 
   expect number_in(shown.limit).is_near(limit, 0.0501)
 }
 
+test "a figure that passes has one decimal, and none has more than four" {
+  expect figures(Impact { speed: 5.501, descent: 14.999, spin: 1000.0 })
+    == Figures { speed: "5.5 m/s", angle: "15.0°", limit: "15.0°" }
+  expect figures(Impact { speed: 5.499999, descent: 15.000001, spin: 1000.0 })
+    == Figures { speed: "5.5000 m/s", angle: "15.0000°", limit: "15.0000°" }
+}
+
 expect [2.34, -0.04, -1.0].map(signed_degrees) == ["+2.3°", "0.0°", "−1.0°"]
 
 fn told(number: course.HoleNumber, launch: Launch) -> Text {
