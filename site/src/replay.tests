@@ -380,3 +380,13 @@ test "a ball that was just too slow doesn't read as fast enough" {
   expect column(tab, 6) == List<Text>.filled(6, "Skipped") + ["Sank: too slow"]
   expect column(tab, 2)[6] == "5.49 m/s"
 }
+
+test "all of the last result can be seen on a phone" {
+  set_time_limit(120s)
+  tab = replay_of_near_miss()
+  tab.resize(390, 800)
+  (cell, shown) =
+    (tab.bounding_box(css("td", text: "Sank: too slow")), tab.bounding_box(css(".contacts")))
+  expect cell.x + cell.width <= shown.x + shown.width
+  expect cell.y + cell.height <= shown.y + shown.height
+}
