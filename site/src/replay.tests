@@ -390,3 +390,28 @@ test "all of the last result can be seen on a phone" {
   expect cell.x + cell.width <= shown.x + shown.width
   expect cell.y + cell.height <= shown.y + shown.height
 }
+
+test "the replay never has to be scrolled sideways, even with its longest figures and results" {
+  set_time_limit(120s)
+  tab = open_hole(5)
+  match each("a turn", "a knock", "a near miss") {
+    "a turn" => {
+      tab.click("Caddie")
+      tab.click("Throw pebble")
+      wait(2400ms)
+    }
+    "a knock" => set_launch(tab, 0, 160, 180, 3000)
+    else => set_launch(tab, 0, 49, 109, 1800)
+  }
+
+  tab.click("Swing")
+  _ = result(tab)
+  tab.click("Replay")
+  expect ["° left", "° right", "Hit the branches", "16.6003°"].any(
+    text => tab.has_text(css("tbody"), text)
+  )
+  for width in [320, 360, 390, 480, 641, 780] {
+    tab.resize(width, 800)
+    expect not tab.overflows_horizontally(css("dialog, .contacts, td:not(:first-child)"))
+  }
+}
