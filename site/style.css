@@ -205,6 +205,7 @@ dialog h2 { margin: 0; font-size: 1.5rem }
 
   .replay, .scorecard { padding-inline: 0.9rem }
   dialog :is(td, th) { padding-inline: 0.25rem; font-size: 0.75rem }
+  .replay .contacts :is(td, th) { padding-inline: 0.25rem; white-space: normal }
 }
 
 /* A phone on its side has little height to spare. */
