@@ -1,4 +1,5 @@
 import test_tabs { BrowserTab, css, wait }
+import ./aiming
 import ./course { hole }
 import ./draw/camera { Camera }
 import ./launch { Launch }
@@ -181,6 +182,28 @@ test "the controls fit on a phone, either way up" {
     expect not tab.overflows_horizontally(css("html"))
     expect swing.x + swing.width <= F64(width) and swing.y + swing.height <= F64(height)
   }
+}
+
+test "at 780x360, the ring and the pebble's target can be dragged while a report shows" {
+  set_time_limit(120s)
+  tab = open_game()
+  tab.resize(780, 360)
+  tab.click("Swing")
+  expect result(tab)[0] == "Sank after 7 skips"
+
+  // The middle of the target is a pale stone.
+  moved = Spot { x: 11.0, y: -2.0 }
+  point_to(tab, Spot { x: 8.0, y: -2.0 })
+  tab.pointer_down()
+  point_to(tab, moved)
+  tab.pointer_up()
+  wait(200ms)
+  expect brightness(tab, moved) == 230 + 224 + 210 and tab.is_visible("Sank after 7 skips")
+
+  point_to(tab, aiming.landing(Launch {}))
+  tab.pointer_down()
+  point_to(tab, Spot { x: 7.0, y: 1.0 })
+  expect settings(tab)[0] == "8.1° left"
 }
 
 test "a long touch on Swing hits on release, unless it's interrupted" {
