@@ -218,6 +218,14 @@ dialog h2 { margin: 0; font-size: 1.5rem }
   .hole h2 { margin: 0; font-size: 1rem }
   .hole p { font-size: 0.72rem }
   .corner { flex-direction: row }
+
+  /* The report keeps to the right, since the ring and the pebble's target start on the left. */
+  .shelf { inset: auto 0.4rem 0.4rem; flex-direction: column; gap: 0.3rem }
+  .report { max-width: 38vw }
+  .result { gap: 0.5rem; padding: 0.35rem 0.6rem }
+  .result h3, .result .stars { font-size: 0.95rem }
+  .result p { font-size: 0.72rem }
+
   .controls { gap: 1rem; padding: 0.3rem 0.8rem }
   .slider { gap: 0 }
 }
