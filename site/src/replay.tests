@@ -415,3 +415,18 @@ test "the replay never has to be scrolled sideways, even with its longest figure
     expect not tab.overflows_horizontally(css("dialog, .contacts, td:not(:first-child)"))
   }
 }
+
+test "the ball comes into the close-up with no label over it" {
+  set_time_limit(120s)
+  tab = replay_of(0, 0, 180, 3000)
+  tab.type("Moment", "1")
+  wait(200ms)
+
+  // All of the ball is pale, and a label has a dark outline.
+  shot = Shot.played(hole(1).layout, hole(1).pond(), Launch { loft: 0, speed: 180 }, 0)
+  ball = shot.place_at(reel.time_at(shot, 1)) - shot.contacts()[0].place
+  for turn in 0..24 {
+    out = heading(F64(turn) * 15.0) * 0.08
+    expect closeup_color(tab, ball.x + out.x, ball.z + 0.1 + out.y).r > 170
+  }
+}
