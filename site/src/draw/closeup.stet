@@ -9,6 +9,7 @@ import ../words
 import ./banks
 import ./brush { Pen }
 import ./camera { Pixel }
+import ./labels { Label }
 import ./solids
 
 const backdrop = "#12343d"
@@ -145,7 +146,10 @@ pub fn Slice.draw_angles(self, pen: Pen) {
 pub fn Slice.draw_labels(self, pen: Pen) {
   // The figures that are written are those that the contact was judged on.
   spec judged = words.figures(@contact.impact())
-  claim if succeeds { any brush.label(_, text, _, _, _, _) returned _ { text == judged.angle } }
+  claim if succeeds {
+    any brush.label(_, text, _, _, _, _) returned _ { text == judged.angle }
+  }
+
   claim if succeeds {
     any brush.label(_, text, _, _, _, _) returned _ { text == "limit {judged.limit}" }
   }
@@ -154,42 +158,63 @@ pub fn Slice.draw_labels(self, pen: Pen) {
     any brush.label(_, text, _, _, _, _) returned _ { text.starts_with(judged.speed) }
   }
 
+  (angle, limit, facts) = @labels()
+  draw_label(pen, angle)
+  draw_label(pen, limit)
+  draw_label(pen, facts)
+}
+
+fn draw_label(pen: Pen, label: Label) {
+  brush.label(pen, label.text, label.x, label.y, label.size, label.color)
+}
+
+fn Slice.labels(self) -> (Label, Label, Label) {
   impact = @contact.impact()
   figures = words.figures(impact)
   size = (@width / 58.0).clamp(11.0, 15.0)
   path = @ray(180.0 - impact.descent, 1.7)
-  angle_color = if impact.verdict() == :too_steep { brush.coral } else { "white" }
-  brush.label(
-    pen,
-    figures.angle,
-    max(path.x - size * 1.6, size * 1.8),
-    max(path.y, size),
+  angle = Label {
+    text: figures.angle,
+    x: max(path.x - size * 1.6, size * 1.8),
+    y: max(path.y, size),
     size,
-    angle_color,
-  )
+    color: if impact.verdict() == :too_steep { brush.coral } else { "white" },
+  }
 
-  limit = @ray(180.0 + impact.ramp - impact.steepest_skip(), 1.1)
-  brush.label(
-    pen,
-    "limit {figures.limit}",
-    limit.x + size * 2.0,
-    limit.y - size,
+  edge = @ray(180.0 + impact.ramp - impact.steepest_skip(), 1.1)
+  limit = Label {
+    text: "limit {figures.limit}",
+    x: edge.x + size * 2.0,
+    y: edge.y - size,
     size,
-    brush.mint,
-  )
+    color: brush.mint,
+  }
 
-  speed_color = if impact.verdict() == :too_slow { brush.coral } else { "white" }
-  facts = "{figures.speed}, on a ramp of {words.signed_degrees(impact.ramp)}"
-  brush.label(pen, facts, @width * 0.56, size * 1.3, size, speed_color)
+  facts = Label {
+    text: "{figures.speed}, on a ramp of {words.signed_degrees(impact.ramp)}",
+    x: @width * 0.56,
+    y: size * 1.3,
+    size,
+    color: if impact.verdict() == :too_slow { brush.coral } else { "white" },
+  }
+
+  (angle, limit, facts)
 }
 
-// A ball that has sunk is shown drifting down.
+fn seconds_sunk(shot: Shot, time: Time) -> F64 {
+  if shot.ending == :sank { F64(max(time - shot.end(), 0)) / 1000.0 } else { 0.0 }
+}
+
+// The middle of the ball. One that has sunk is shown drifting down.
+fn Slice.ball_at(self, shot: Shot, time: Time) -> Pixel {
+  drift = (@ahead() * min(@contact.motion.spot().length() * 0.3, 3.0)).at_height(-0.8)
+  @project(shot.place_at(time) + drift * seconds_sunk(shot, time) + Point { z: ball_radius })
+}
+
 pub fn Slice.draw_ball(self, pen: Pen, shot: Shot, time: Time) {
-  sinking = if shot.ending == :sank { F64(max(time - shot.end(), 0)) / 1000.0 } else { 0.0 }
-  drift = (@ahead() * min(@contact.motion.spot().length() * 0.3, 3.0)).at_height(-0.8) * sinking
-  middle = @project(shot.place_at(time) + drift + Point { z: ball_radius })
+  middle = @ball_at(shot, time)
   radius = ball_radius * @scale
-  pen.global_alpha = max(1.0 - sinking * 3.0, 0.45)
+  pen.global_alpha = max(1.0 - seconds_sunk(shot, time) * 3.0, 0.45)
   brush.dot(pen, middle.x, middle.y, radius, "#c5d3dc")
   brush.dot(pen, middle.x + radius * 0.1, middle.y - radius * 0.1, radius * 0.85, "white")
 

@@ -1,5 +1,7 @@
 import ../course { HoleNumber, hole }
 import ../launch { Launch }
+import ../play { Play }
+import ../reel
 import ../vector { velocity }
 import ../water { Water }
 
@@ -33,5 +35,40 @@ test "whatever knocked a ball into the water is in its last close-up, where they
       slice.outline(knock.obstacle).filter(pixel => (pixel.x - ball.x).abs() < 0.13 * slice.scale)
     expect 0.0 < ball.x < width
     expect beside.any(pixel => pixel.y > 20.0) and beside.any(pixel => pixel.y < slice.water_line)
+  }
+}
+
+fn expect_labels_clear(shot: Shot, index: Int, slice: Slice) {
+  (angle, limit, facts) = slice.labels()
+  for (label, other) in [(angle, limit), (limit, facts), (facts, angle)] {
+    (across, up) = (label.width() / 2.0, label.size / 2.0)
+    expect across <= label.x <= slice.width - across and up <= label.y <= slice.height - up
+    expect (label.x - other.x).abs() >= across + other.width() / 2.0
+      or (label.y - other.y).abs() >= label.size
+    for frame in index * reel.frames_per_contact..(index + 1) * reel.frames_per_contact {
+      ball = slice.ball_at(shot, reel.time_at(shot, frame))
+      gap = max((ball.x - label.x).abs() - across, 0.0)
+        .hypot(max((ball.y - label.y).abs() - up, 0.0))
+      expect gap > ball_radius * slice.scale
+    }
+  }
+}
+
+type Tenths = Int where 0 <= it <= 40
+
+test "every label is in the picture, and clear of the ball and of the others" (
+  number: HoleNumber,
+  launch: Launch,
+  delay: Tenths,
+) {
+  set_time_limit(120s)
+  var play = Play(hole(number))
+  play.throw_pebble(hole(number).tip.pebble)
+  play.advance(delay * 100)
+  shot = Shot.played(play.hole.layout, play.pond, launch, play.now)
+  for (width, height) in canvases {
+    for index in 0..shot.contacts().size {
+      expect_labels_clear(shot, index, Slice.of(shot, index, width, height))
+    }
   }
 }
