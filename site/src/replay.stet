@@ -117,7 +117,7 @@ fn draw_closeup(canvas: HTMLCanvasElement, shot: Shot, frame: Int) {
   slice.draw_angles(pen)
   slice.draw_spray(pen, time)
   slice.draw_ball(pen, shot, time)
-  slice.draw_labels(pen)
+  slice.draw_labels(pen, shot)
 }
 
 fn draw_profile(canvas: HTMLCanvasElement, shot: Shot, frame: Int) {

@@ -9,7 +9,7 @@ import ../words
 import ./banks
 import ./brush { Pen }
 import ./camera { Pixel }
-import ./labels { Label }
+import ./labels { Label, Room }
 import ./solids
 
 const backdrop = "#12343d"
@@ -143,7 +143,7 @@ pub fn Slice.draw_angles(self, pen: Pen) {
   }
 }
 
-pub fn Slice.draw_labels(self, pen: Pen) {
+pub fn Slice.draw_labels(self, pen: Pen, shot: Shot) {
   // The figures that are written are those that the contact was judged on.
   spec judged = words.figures(@contact.impact())
   claim if succeeds {
@@ -158,7 +158,7 @@ pub fn Slice.draw_labels(self, pen: Pen) {
     any brush.label(_, text, _, _, _, _) returned _ { text.starts_with(judged.speed) }
   }
 
-  (angle, limit, facts) = @labels()
+  (angle, limit, facts) = @labels(shot)
   draw_label(pen, angle)
   draw_label(pen, limit)
   draw_label(pen, facts)
@@ -168,15 +168,19 @@ fn draw_label(pen: Pen, label: Label) {
   brush.label(pen, label.text, label.x, label.y, label.size, label.color)
 }
 
-fn Slice.labels(self) -> (Label, Label, Label) {
+// Each label is as near to what it measures as the ball allows.
+fn Slice.labels(self, shot: Shot) -> (Label, Label, Label) {
   impact = @contact.impact()
   figures = words.figures(impact)
   size = (@width / 58.0).clamp(11.0, 15.0)
-  path = @ray(180.0 - impact.descent, 1.7)
+
+  // A steep path leaves by the top of the picture.
+  headroom = (@ray(0.0, 0.0).y - size) / @scale
+  path = @ray(180.0 - impact.descent, min(1.7, headroom / heading(impact.descent).y.abs()))
   angle = Label {
     text: figures.angle,
-    x: max(path.x - size * 1.6, size * 1.8),
-    y: max(path.y, size),
+    x: path.x - size * 1.6 * @facing,
+    y: path.y,
     size,
     color: if impact.verdict() == :too_steep { brush.coral } else { "white" },
   }
@@ -184,21 +188,26 @@ fn Slice.labels(self) -> (Label, Label, Label) {
   edge = @ray(180.0 + impact.ramp - impact.steepest_skip(), 1.1)
   limit = Label {
     text: "limit {figures.limit}",
-    x: edge.x + size * 2.0,
+    x: edge.x + size * 2.0 * @facing,
     y: edge.y - size,
     size,
     color: brush.mint,
   }
 
+  // This has to fit beside a ball that drops down the middle.
+  ramp = if @width < 500.0 { "ramp" } else { "on a ramp of" }
   facts = Label {
-    text: "{figures.speed}, on a ramp of {words.signed_degrees(impact.ramp)}",
-    x: @width * 0.56,
+    text: "{figures.speed}, {ramp} {words.signed_degrees(impact.ramp)}",
+    x: @width * (0.5 + 0.06 * @facing),
     y: size * 1.3,
     size,
     color: if impact.verdict() == :too_slow { brush.coral } else { "white" },
   }
 
-  (angle, limit, facts)
+  // The replay follows the ball for less than 320 ms on each side of a contact.
+  track = List.filled_by(161, i => @ball_at(shot, @contact.time - 320 + i * 4))
+  var room = Room { width: @width, height: @height, track, radius: ball_radius * @scale }
+  (room.place(angle), room.place(limit), room.place(facts))
 }
 
 fn seconds_sunk(shot: Shot, time: Time) -> F64 {

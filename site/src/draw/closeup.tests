@@ -39,7 +39,7 @@ test "whatever knocked a ball into the water is in its last close-up, where they
 }
 
 fn expect_labels_clear(shot: Shot, index: Int, slice: Slice) {
-  (angle, limit, facts) = slice.labels()
+  (angle, limit, facts) = slice.labels(shot)
   for (label, other) in [(angle, limit), (limit, facts), (facts, angle)] {
     (across, up) = (label.width() / 2.0, label.size / 2.0)
     expect across <= label.x <= slice.width - across and up <= label.y <= slice.height - up
@@ -71,4 +71,9 @@ test "every label is in the picture, and clear of the ball and of the others" (
       expect_labels_clear(shot, index, Slice.of(shot, index, width, height))
     }
   }
+}
+
+test "the close-up of a ball that was just too slow says so" {
+  shot = Shot.played(hole(1).layout, hole(1).pond(), Launch {}, 300)
+  expect Slice.of(shot, 6, 814.0, 216.0).labels(shot).2.text == "5.49 m/s, on a ramp of 0.0°"
 }
