@@ -1,7 +1,9 @@
 // What the main canvas shows, read back a pixel at a time.
 import test_tabs { BrowserTab, TestColor, css, wait }
 import ./course { HoleNumber, hole }
-import ./playing { open_game }
+import ./launch { Launch }
+import ./playing { open_game, set_launch }
+import ./shot { Shot }
 import ./vector { Point, Spot, heading }
 
 with test_tabs
@@ -112,4 +114,26 @@ test "a rock is drawn as wide as it is" {
   })
 
   expect solid == [false, true, true, false]
+}
+
+// The middle of each dot of the dotted line, 600 ms after the hole was chosen.
+fn dots_of(number: HoleNumber, launch: Launch) -> List<Point> {
+  forecast = Shot.forecast(hole(number).layout, hole(number).pond(), launch, 600)
+  List.filled_by((forecast.path.size - 41) / 20, i => forecast.path[40 + i * 20] + Point { z: 0.1 })
+}
+
+// A dot is white, gold or coral, and all of those have full red.
+fn is_bright_at(tab: BrowserTab, camera: Camera, point: Point) -> Bool {
+  pixel = camera.project(point)
+  tab.color_at(css("#pond"), pixel.x, pixel.y).r > 225
+}
+
+test "the rock dims the part of the caddie's line that passes behind it" {
+  set_time_limit(120s)
+  tab = open_large(5)
+  tab.click("Caddie")
+  wait(200ms)
+  dots = dots_of(5, hole(5).tip.launch)
+  expect is_bright_at(tab, camera_of(tab, 5), dots[25])
+  expect not is_bright_at(tab, camera_of(tab, 5), dots[dots.size - 3])
 }
