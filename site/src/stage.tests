@@ -137,3 +137,58 @@ test "the rock dims the part of the caddie's line that passes behind it" {
   expect is_bright_at(tab, camera_of(tab, 5), dots[25])
   expect not is_bright_at(tab, camera_of(tab, 5), dots[dots.size - 3])
 }
+
+// Whether a ball would touch a rock on a straight way from this point to the eye.
+fn is_way_blocked(number: HoleNumber, camera: Camera, point: Point) -> Bool {
+  List.filled_by(600, i => point + (camera.eye - point) * (F64(i) / 600.0)).any(middle => {
+    hole(number).layout.obstacles
+      .any(it => it is :rock(..) and it.touches(middle - Point { z: 0.1 }))
+  })
+}
+
+test "the dotted line is dim just where a rock is between it and the eye" {
+  set_time_limit(120s)
+
+  // These pass behind a rock and in front of one, as seen from the side and from the tee. On a
+  // smaller screen, each dot's dark rim would lie over its neighbor.
+  (number, aim, size, goes_behind): (HoleNumber, launch.Aim, (Int, Int), Bool) = each(
+    (5, -90, (1280, 800), true),
+    (5, 90, (1280, 800), false),
+    (5, -90, (900, 1400), false),
+    (8, 55, (900, 1400), false),
+  )
+  tab = open_large(number)
+  tab.resize(size.0, size.1)
+  set_launch(tab, aim, 5, 160, 4000)
+  wait(200ms)
+  camera = camera_of(tab, number)
+  var hidden = 0
+  for dot in dots_of(number, Launch { aim, loft: 5, speed: 160, spin: 4000 }) {
+    // A dot at a rock's very edge may go either way.
+    around = [camera.right().at_height(0.0), Point { z: 1.0 }].flat_map(way => [
+      dot + way * 0.25,
+      dot - way * 0.25,
+    ])
+    if around.all(point => is_way_blocked(number, camera, point)) {
+      expect not is_bright_at(tab, camera, dot)
+      hidden += 1
+    } else if not is_way_blocked(number, camera, dot) {
+      expect is_bright_at(tab, camera, dot)
+    }
+  }
+
+  expect (hidden > 0) == goes_behind
+}
+
+test "a rock hides the track of a ball that has gone behind it" {
+  set_time_limit(120s)
+  tab = open_large(5)
+  tab.click("Caddie")
+  tab.click("Swing")
+  shot = Shot.played(hole(5).layout, hole(5).pond(), hole(5).tip.launch, 400)
+  pixel = camera_of(tab, 5).project(shot.place_at(shot.contacts()[1].time + 150) + Point { z: 0.1 })
+  wait(200ms)
+  stone = tab.color_at(css("#pond"), pixel.x, pixel.y)
+  wait(2s)
+  expect tab.color_at(css("#pond"), pixel.x, pixel.y) == stone
+}
