@@ -9,6 +9,7 @@ import ../water { Ripple, Time }
 import ./brush { Pen }
 import ./camera { Camera }
 import ./light { Light }
+import ./props
 
 // The golfer stands on the far side of the ball. `club` is the club's angle in degrees, which is 0
 // at the ball and negative in the backswing.
@@ -80,17 +81,18 @@ pub fn draw_track(pen: Pen, camera: Camera, shot: Shot, now: Time) {
 
   flown = min(now, shot.end()) - shot.start
   pixels = List.filled_by(flown / 10 + 1, i => {
-    camera.project(shot.place_at(shot.start + flown - i * 10) + Point { z: ball_radius })
+    middle = shot.place_at(shot.start + flown - i * 10) + Point { z: ball_radius }
+    if props.is_behind_rock(camera, shot.layout, middle) { none } else { some(camera.project(middle)) }
   })
 
   opacity = 1.0 - F64(max(now - shot.end(), 0)) / 4000.0
   if opacity <= 0.0 { return }
 
   pen.global_alpha = opacity
-  brush.stroke(pen, pixels, 1.5, "rgb(255 255 255 / 0.45)")
+  brush.stroke_with_gaps(pen, pixels, 1.5, "rgb(255 255 255 / 0.45)")
   if now < shot.end() {
     for length in [4, 9, 15] {
-      brush.stroke(
+      brush.stroke_with_gaps(
         pen,
         pixels[..min(length, pixels.size)],
         5.0 - F64(length) / 5.0,

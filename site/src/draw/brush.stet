@@ -67,6 +67,21 @@ pub fn stroke(pen: Pen, pixels: [Pixel], width: F64, color: Str) {
   pen.stroke()
 }
 
+// The line is broken wherever a pixel is none.
+pub fn stroke_with_gaps(pen: Pen, pixels: [Pixel?], width: F64, color: Str) {
+  var run = List<Pixel>()
+  for next in pixels {
+    if next is some(pixel) {
+      run.push(pixel)
+    } else {
+      stroke(pen, run, width, color)
+      run.clear()
+    }
+  }
+
+  stroke(pen, run, width, color)
+}
+
 // A level circle, as the camera sees it.
 pub fn circle(camera: Camera, center: Spot, radius: F64, height: F64 = 0.0) -> List<Pixel> {
   List.filled_by(

@@ -1,10 +1,11 @@
 // The marks that help the player to aim.
 import browser
-import ../layout { ball_radius }
+import ../layout { Layout, ball_radius }
 import ../shot { Shot }
 import ../vector { Point, Spot }
 import ./brush { Pen }
 import ./camera { Camera }
+import ./props
 
 // The dotted line is white as far as the first contact, and gold for the bounce. It's red if the
 // ball would be stopped on the way.
@@ -23,14 +24,27 @@ pub fn draw_forecast(pen: Pen, camera: Camera, forecast: Shot) {
     }
 
     shadow = camera.project_flat(place.spot())
-    pixel = camera.project(place + Point { z: ball_radius })
+    pen.global_alpha = opacity_at(camera, forecast.layout, place.spot().at_height(0.0))
     brush.dot(pen, shadow.x, shadow.y, 1.2, "rgb(4 24 30 / 0.3)")
+
+    middle = place + Point { z: ball_radius }
+    pixel = camera.project(middle)
+    pen.global_alpha = opacity_at(camera, forecast.layout, middle)
     brush.dot(pen, pixel.x, pixel.y, 3.0, "rgb(4 24 30 / 0.35)")
     brush.dot(pen, pixel.x, pixel.y, 2.0, color)
   }
 
-  end = camera.project(forecast.last_place() + Point { z: ball_radius })
+  // A knock is marked in full, even on the far side of a rock.
+  last = forecast.last_place() + Point { z: ball_radius }
+  end = camera.project(last)
+  pen.global_alpha = if forecast.knock is none { opacity_at(camera, forecast.layout, last) } else { 1.0 }
   if is_stopped { brush.label(pen, "✕", end.x, end.y, 16.0, brush.coral) }
+  pen.global_alpha = 1.0
+}
+
+// The line is faint behind a rock, and not gone, since the bounce that matters may be there.
+fn opacity_at(camera: Camera, layout: Layout, point: Point) -> F64 {
+  if props.is_behind_rock(camera, layout, point) { 0.22 } else { 1.0 }
 }
 
 pub fn draw_landing(pen: Pen, camera: Camera, landing: Spot) {

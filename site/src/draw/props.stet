@@ -1,7 +1,7 @@
 // The solid things that a ball can pass behind: logs, rocks and the flag.
 import browser
 import math { tau }
-import ../layout { Obstacle, log_radius, log_top }
+import ../layout { Layout, Obstacle, log_radius, log_top }
 import ../vector { Point, Spot }
 import ./brush { Pen }
 import ./camera { Camera, Pixel }
@@ -23,6 +23,19 @@ pub fn is_in_front(camera: Camera, obstacle: Obstacle, ball: Point) -> Bool {
     :log(x, _, _) => x < ball.x
     :rock(center, _, _) => camera.depth(center) < camera.depth(ball.spot())
   }
+}
+
+// Whether a rock stands between this point and the eye.
+pub fn is_behind_rock(camera: Camera, layout: Layout, point: Point) -> Bool {
+  layout.obstacles.any(obstacle => {
+    :rock(center, radius, height) = obstacle else return false
+
+    // Heights are stretched here, so that the dome is half of a sphere.
+    from = (point.spot() - center).at_height(point.z * radius / height)
+    way = (camera.eye.spot() - center).at_height(camera.eye.z * radius / height) - from
+    nearest = -(from.spot().dot(way.spot()) + from.z * way.z) / way.length().powi(2)
+    (from + way * max(nearest, 0.0)).length() < radius
+  })
 }
 
 // A log is a bundle of planks round its axis, which are drawn from the back.
