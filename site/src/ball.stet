@@ -33,6 +33,9 @@ pub fn Ball.fly(edit self) {
 
 // Just after a skip, the water may rise faster than the ball does. The ball then rides up it.
 pub fn Ball.ride(edit self, water: Water) {
+  // It's sent up faster than the slope rises under it, so that it doesn't surf along unjudged.
+  claim not (@motion.z < water.slope.dot(@motion.spot()) + 0.7)
+
   @place.z = water.height
   @motion.z = max(@motion.z, water.slope.dot(@motion.spot()) + 0.7)
 }

@@ -150,3 +150,46 @@ test "a hop of under a centimeter earns a skip" {
 
   expect low_hops == 2
 }
+
+// The longest after its latest contact that the ball is ever on the water, in milliseconds.
+fn longest_ride(shot: Shot) -> Int {
+  var longest = 0
+  for time in shot.start..=shot.end() {
+    is_over_water = shot.layout.ground(shot.place_at(time).spot()) == :water
+    if is_over_water and height_over_water(shot, time) <= 0.0 {
+      latest = shot.contacts().last_where(contact => contact.time <= time)
+        else panic("a touch made no contact")
+      longest = max(longest, time - latest.time)
+    }
+  }
+
+  longest
+}
+
+test "a ball that skims a wave leaves the water after each skip" {
+  (pebble, launch) = (Spot { x: 16.0, y: -2.0 }, Launch { loft: 10, speed: 130, spin: 1000 })
+  shot = shot_after_pebble(1, pebble, 1600, launch)
+  expect longest_ride(shot) <= 20
+  expect shot.ending == :sank and shot.skips() == 10
+
+  // Few shots are caught up by a wave, so this meets every part of one.
+  for time in 700..5000 by 20 {
+    expect longest_ride(shot_after_pebble(1, pebble, time, launch)) <= 20
+  }
+}
+
+test "no ball surfs along on one splash's waves" (launch: Launch, stir: Stir) {
+  set_time_limit(120s)
+  expect longest_ride(Shot.played(short_pond, stirred([stir]), launch, 0)) <= 20
+}
+
+test "waves that pile up can outrun a ball, and draw its contact out" {
+  var play = Play(hole(1))
+  for x in [10.0, 8.7, 7.4] {
+    play.throw_pebble(Spot { x })
+    play.advance(700)
+  }
+
+  launch = Launch { loft: 41, speed: 101, spin: 4700 }
+  expect longest_ride(Shot.played(hole(1).layout, play.pond, launch, 3900)) == 26
+}
