@@ -430,3 +430,66 @@ test "the ball comes into the close-up with no label over it" {
     expect closeup_color(tab, ball.x + out.x, ball.z + 0.1 + out.y).r > 170
   }
 }
+
+// The strip's color this many meters from the tee, and this high.
+fn strip_color_at(tab: BrowserTab, number: HoleNumber, meters: F64, up: F64) -> TestColor {
+  box = tab.bounding_box(css("#profile"))
+  x = (meters + 1.0) / (hole(number).layout.cup.x + 4.8) * box.width
+  tab.color_at(css("#profile"), x, (box.height - 22.0) * (1.0 - up / 1.5))
+}
+
+test "the strip shows the branches 6 m out and the log 10.5 m out" {
+  set_time_limit(120s)
+  tab = replay_of(-60, 10, 150, 5000, on_hole: 3)
+  wait(200ms)
+  expect strip_color_at(tab, 3, 6.0, 1.2) == leaves and strip_color_at(tab, 3, 10.5, 0.2) == wood
+}
+
+// An obstacle as it's seen from the side, as far up as the strip goes.
+data Block { from: F64, to: F64, bottom: F64 = 0.0, top: F64 = 1.5 }
+
+fn block_of(obstacle: Obstacle) -> Block {
+  match obstacle {
+    :bough(x, clearance) => Block { from: x - 0.3, to: x + 0.3, bottom: clearance }
+    :log(x, _, _) => Block { from: x - 0.24, to: x + 0.24, top: 0.42 }
+    :rock(center, radius, height) => Block {
+      from: center.x - radius,
+      to: center.x + radius,
+      top: min(height, 1.5),
+    }
+  }
+}
+
+// How red the strip should be at a place. A rock lets most of what's behind it show through.
+fn due_red(number: HoleNumber, meters: F64, up: F64) -> F64 {
+  var red = 11.0
+  for obstacle in hole(number).layout.obstacles {
+    block = block_of(obstacle)
+    if not (block.from < meters < block.to and block.bottom < up < block.top) { continue }
+    red = match obstacle {
+      :bough(..) => F64(leaves.r)
+      :log(..) => F64(wood.r)
+      :rock(..) => 0.8 * red + 40.0
+    }
+  }
+
+  red
+}
+
+test "the strip shows every obstacle where it is, on every hole" {
+  set_time_limit(120s)
+
+  // This ball sinks short of them all, so that its path hides none.
+  number: HoleNumber = each(1..10)
+  tab = replay_of(0, 0, 100, 1000, on_hole: number)
+  wait(200ms)
+  for block in hole(number).layout.obstacles.map(block_of) {
+    for meters in [block.from - 0.07, block.from + 0.07, block.to - 0.07, block.to + 0.07] {
+      for up in [block.bottom - 0.05, block.bottom + 0.05, block.top - 0.05, block.top + 0.05] {
+        if not (0.0 < up < 1.5) { continue }
+        expect F64(strip_color_at(tab, number, meters, up).r)
+          .is_near(due_red(number, meters, up), 2.0)
+      }
+    }
+  }
+}

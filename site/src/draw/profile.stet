@@ -23,6 +23,17 @@ fn Strip.project(self, point: Point) -> Pixel {
 }
 
 pub fn Strip.draw(self, pen: Pen, shot: Shot, shown: Int, time: Time) {
+  // It has every obstacle of the hole, and no other.
+  claim if succeeds {
+    every obstacle in @layout.obstacles {
+      any Strip.draw_obstacle(_, _, drawn) returned _ { identical(drawn, obstacle) }
+    }
+  }
+
+  claim before Strip.draw_obstacle(_, _, drawn) {
+    any obstacle in @layout.obstacles { identical(drawn, obstacle) }
+  }
+
   pen.fill_style = "#0b232a"
   pen.fill_rect(0, 0, @width, @height)
   @draw_ground(pen, shot)
