@@ -82,7 +82,11 @@ pub fn draw_track(pen: Pen, camera: Camera, shot: Shot, now: Time) {
   flown = min(now, shot.end()) - shot.start
   pixels = List.filled_by(flown / 10 + 1, i => {
     middle = shot.place_at(shot.start + flown - i * 10) + Point { z: ball_radius }
-    if props.is_behind_rock(camera, shot.layout, middle) { none } else { some(camera.project(middle)) }
+    if props.is_behind_rock(camera, shot.layout, middle) {
+      none
+    } else {
+      some(camera.project(middle))
+    }
   })
 
   opacity = 1.0 - F64(max(now - shot.end(), 0)) / 4000.0

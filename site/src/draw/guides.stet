@@ -37,7 +37,12 @@ pub fn draw_forecast(pen: Pen, camera: Camera, forecast: Shot) {
   // A knock is marked in full, even on the far side of a rock.
   last = forecast.last_place() + Point { z: ball_radius }
   end = camera.project(last)
-  pen.global_alpha = if forecast.knock is none { opacity_at(camera, forecast.layout, last) } else { 1.0 }
+  pen.global_alpha = if forecast.knock is none {
+    opacity_at(camera, forecast.layout, last)
+  } else {
+    1.0
+  }
+
   if is_stopped { brush.label(pen, "✕", end.x, end.y, 16.0, brush.coral) }
   pen.global_alpha = 1.0
 }

@@ -41,8 +41,13 @@ fn Room.is_clear(self, label: Label) -> Bool {
   (across, up) = (label.width() / 2.0 + margin, label.size / 2.0 + margin)
   if not (across <= label.x <= @width - across and up <= label.y <= @height - up) { return false }
   for other in @taken {
-    if (other.x - label.x).abs() < across + other.width() / 2.0 and (other.y - label.y).abs() < up + other.size / 2.0 { return false }
+    if (other.x - label.x).abs() < across + other.width() / 2.0
+        and (other.y - label.y).abs() < up + other.size / 2.0 {
+      return false
+    }
   }
 
-  @track.all(ball => (ball.x - label.x).abs() > across + @radius or (ball.y - label.y).abs() > up + @radius)
+  @track.all(
+    ball => (ball.x - label.x).abs() > across + @radius or (ball.y - label.y).abs() > up + @radius
+  )
 }

@@ -19,8 +19,10 @@ pub fn span_at(obstacle: Obstacle, spot: Spot) -> Span? {
       half = log_radius * (try arch((spot.x - x) / log_radius))
       Span { bottom: log_top - log_radius - half, top: log_top - log_radius + half }
     }
-    :rock(center, radius, height) =>
-      Span { bottom: pond_bed, top: height * (try arch(spot.distance_to(center) / radius)) }
+    :rock(center, radius, height) => Span {
+      bottom: pond_bed,
+      top: height * (try arch(spot.distance_to(center) / radius)),
+    }
   }
 }
 
