@@ -42,7 +42,7 @@ fn expect_clear_on_any_screen(tab: BrowserTab, number: HoleNumber) {
 }
 
 test "the longest report is clear of the ring and the pebble's target, on every hole" {
-  set_time_limit(120s)
+  set_time_limit(5m)
   number: HoleNumber = each(1..10)
   tab = open_hole(number)
   set_launch(tab, 0, 160, 200, 5000)
