@@ -6,6 +6,7 @@ import ./water { Pond, Spring }
 
 pub const hole_count = 9
 pub type HoleNumber = Int where 1 <= it <= hole_count
+pub type Par = Int where 3 <= it <= 5
 
 // A launch that can finish the hole, where to throw a pebble for it, and how to time the swing.
 pub data Tip { launch: Launch, pebble: Spot = Spot { x: 8.0, y: -2.0 }, advice: Text }
@@ -13,6 +14,7 @@ pub data Tip { launch: Launch, pebble: Spot = Spot { x: 8.0, y: -2.0 }, advice: 
 pub data Hole {
   name: Text,
   lesson: Text,
+  par: Par,
   skips_needed: Int,
   layout: Layout,
   springs: List<Spring> = [],
@@ -29,6 +31,7 @@ const holes: [Hole; hole_count] = [
   Hole {
     name: "Still Water",
     lesson: "Drag the gold ring to where the ball should first land, and swing. It takes speed to get across.",
+    par: 3,
     skips_needed: 3,
     layout: Layout {
       cup: Spot { x: 22.0, y: 0.9 },
@@ -42,6 +45,7 @@ const holes: [Hole; hole_count] = [
   Hole {
     name: "Pitter-Patter",
     lesson: "Six skips need short hops. Hit it just hard enough to arrive.",
+    par: 3,
     skips_needed: 6,
     layout: Layout {
       cup: Spot { x: 23.0, y: -1.6 },
@@ -55,6 +59,7 @@ const holes: [Hole; hole_count] = [
   Hole {
     name: "The Log",
     lesson: "No bounce off flat water clears this log. Throw a pebble, and swing when its wave lifts the dotted line.",
+    par: 4,
     skips_needed: 2,
     layout: Layout {
       cup: Spot { x: 22.0, y: 0.6 },
@@ -69,6 +74,7 @@ const holes: [Hole; hole_count] = [
   Hole {
     name: "The Spring",
     lesson: "There are no pebbles here, but a spring wells up every four seconds. Ride one of its waves.",
+    par: 4,
     skips_needed: 3,
     layout: Layout {
       cup: Spot { x: 23.0, y: -0.8 },
@@ -84,6 +90,7 @@ const holes: [Hole; hole_count] = [
   Hole {
     name: "Dogleg",
     lesson: "The rock hides the green. Aim past it, and let a wave from the side turn the ball back.",
+    par: 4,
     skips_needed: 3,
     layout: Layout {
       cup: Spot { x: 23.0, y: 0.0 },
@@ -98,6 +105,7 @@ const holes: [Hole; hole_count] = [
   Hole {
     name: "Second Ball",
     lesson: "There are no pebbles and no spring. A ball that sinks makes a fine wave for the next one.",
+    par: 5,
     skips_needed: 2,
     layout: Layout {
       cup: Spot { x: 22.0, y: -0.5 },
@@ -112,6 +120,7 @@ const holes: [Hole; hole_count] = [
   Hole {
     name: "Limbo",
     lesson: "Go over the log, and then under the lowest branch on the course.",
+    par: 3,
     skips_needed: 3,
     layout: Layout {
       cup: Spot { x: 25.0, y: 1.2 },
@@ -126,6 +135,7 @@ const holes: [Hole; hole_count] = [
   Hole {
     name: "Crosscurrent",
     lesson: "The spring's waves come from the right. Pass the rocks on that side, and be carried left.",
+    par: 5,
     skips_needed: 4,
     layout: Layout {
       cup: Spot { x: 24.0, y: 1.6 },
@@ -145,6 +155,7 @@ const holes: [Hole; hole_count] = [
   Hole {
     name: "The Long Way Home",
     lesson: "There are two logs, and so you need two ramps. One ring of waves can give you both.",
+    par: 5,
     skips_needed: 3,
     layout: Layout {
       cup: Spot { x: 27.0, y: -1.0 },
