@@ -68,6 +68,8 @@ pub fn Score.total(self) -> Int? {
   }
 }
 
+pub fn Score.over_par(self) -> Int? { (try @total()) - @par }
+
 // These two are the prices that the buttons show.
 pub fn Score.pebble_price(self) -> Int {
   if @end is none and @has_used_free_pebble { 1 } else { 0 }
