@@ -68,12 +68,18 @@ button:not(.gold, .link, .glass):hover { background: #25525b }
 
 .hud button { pointer-events: auto }
 
-.hole { max-width: 23rem; padding: 0.7rem 1rem 0.8rem }
+.hole { display: grid; grid-template-columns: 1fr auto; align-items: center; column-gap: 0.7rem; max-width: 28rem; padding: 0.7rem 1rem 0.8rem }
+.hole hgroup { margin: 0 }
 .hole h1 { margin: 0; color: var(--gold); font: 700 0.7rem var(--font-sans); letter-spacing: 0.14em; text-transform: uppercase }
 .hole h2 { margin: 0.1rem 0 0.2rem; font-size: 1.55rem; line-height: 1.2 }
-.hole p { margin: 0; color: #dcebe8; font-size: 0.875rem; line-height: 1.35 }
+.hole p { grid-column: 1 / -1; margin: 0; color: #dcebe8; font-size: 0.875rem; line-height: 1.35 }
 
 .hole b { color: var(--gold) }
+
+.standing { display: flex; gap: 0.7rem; margin: 0; text-align: center }
+.standing div { display: block }
+.standing dt { color: var(--pale); font-size: 0.7rem; line-height: 1.2 }
+.standing dd { margin: 0; font-size: 1.3rem; font-weight: 700; line-height: 1.2 }
 
 .corner { display: flex; gap: 0.5rem }
 
@@ -120,6 +126,7 @@ button:not(.gold, .link, .glass):hover { background: #25525b }
 .result.brief { padding: 0; background: none; box-shadow: none }
 .result.brief > :first-child { display: none }
 .result .stars { font-size: 1.6rem }
+.result .last-shot .stars { margin-right: 0.3rem; font-size: 1.1em }
 .choices { display: flex; flex: none; flex-direction: column; gap: 0.4rem }
 
 @keyframes pop { from { scale: 1.9 } }
@@ -138,6 +145,7 @@ button:not(.gold, .link, .glass):hover { background: #25525b }
 .actions { display: flex; gap: 0.6rem }
 .actions button { flex-direction: column; gap: 0.1rem; height: 3.6rem; user-select: none; -webkit-user-select: none }
 
+.actions small { color: var(--gold); font-size: 0.72rem; line-height: 1 }
 .actions [aria-pressed="true"] { outline: 2px solid var(--gold); outline-offset: -2px }
 
 .swing {
@@ -147,7 +155,7 @@ button:not(.gold, .link, .glass):hover { background: #25525b }
   touch-action: none;
 }
 
-.swing small { color: inherit; font-size: 0.72rem; font-weight: 500 }
+.swing small { color: inherit; font-weight: 500; line-height: inherit }
 .swing.held { background: #fff0c2 }
 
 /* The panels. */

@@ -1,3 +1,4 @@
+import widgets/dialog
 import ./controls { Controls }
 import ./game
 import ./gauge { Gauge }
@@ -25,5 +26,6 @@ view Page() {
       some(:help) => <Help/>
       none => {}
     }
+    <dialog.ConfirmDialog/>
   </main>
 }

@@ -51,17 +51,30 @@ pub view Controls() {
       />
     </div>
     <div class="actions">
-      <button aria-pressed={game.has_caddie} on.click={game.toggle_caddie()}>
+      if game.hole_score is some(score) {
+        <button id="pick-up" aria-disabled={not game.can_swing} on.click={game.pick_up()}>
+          <Icon name={icons.hand}/>
+          "Pick up"
+          if not game.has_hole_ended { <small>"scores {score.limit()}"</small> }
+        </button>
+      }
+      <button id="caddie" aria-pressed={game.has_caddie} aria-disabled={game.has_hole_ended and not game.has_caddie} on.click={game.toggle_caddie()}>
         <Icon name={icons.lightbulb}/>
         "Caddie"
+        <Price strokes={game.hole_score?.caddie_price() else 0}/>
       </button>
-      <button aria-disabled={not game.play.can_throw()} on.click={game.throw_pebble()}>
+      <button id="throw" aria-disabled={game.has_hole_ended or not game.play.can_throw()} on.click={game.throw_pebble()}>
         <Icon name={icons.waves}/>
         if game.play.hole.has_pebbles { "Throw pebble" } else { "No pebbles" }
+        <Price strokes={game.hole_score?.pebble_price() else 0}/>
       </button>
       <SwingButton/>
     </div>
   </section>
+}
+
+view Price(strokes: Int) {
+  if strokes > 0 { <small>"+{strokes.with_noun("stroke", "strokes")}"</small> }
 }
 
 view Slider(
@@ -101,7 +114,7 @@ view SwingButton() {
     class="swing gold"
     class.held={game.backswing is not none}
     aria-label="Swing"
-    aria-disabled={game.play.is_ball_out()}
+    aria-disabled={not game.can_swing}
     on.pointerdown={if event.button == 0 { game.begin_backswing() }}
     on.pointermove={}
     on.pointerup={if is_inside(event) { game.release_backswing() } else { game.cancel_backswing() }}

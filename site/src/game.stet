@@ -1,5 +1,6 @@
 // The state of the game, and all that a player can do to it.
 import storage
+import widgets/dialog
 import ./aiming
 import ./caddie
 import ./card { Card }
@@ -7,6 +8,8 @@ import ./course { HoleNumber }
 import ./cues
 import ./launch { Launch }
 import ./play { Play }
+import ./score { Move }
+import ./scorebook { Scorebook }
 import ./sounds
 import ./vector { Spot }
 
@@ -16,6 +19,17 @@ pub var panel: Panel? = none
 
 live saved_card = storage.slot("card", Card())
 pub live scores = @saved_card.value
+
+live saved_book = storage.slot("rounds", Scorebook())
+pub live book = @saved_book.value
+
+// These are all none in practice, which is where a tab is left if another starts a new round.
+var round_id: Size? = none
+pub live round = if @book.latest?.id == @round_id { @book.latest } else { none }
+pub live hole_score = @round?.on(@number)
+
+pub live has_hole_ended = @hole_score?.total() is not none
+pub live can_swing = not @play.is_ball_out() and not @has_hole_ended
 
 pub var number: HoleNumber = @scores.first_unfinished() else 1
 pub var play = Play(course.hole(@number))
@@ -30,8 +44,13 @@ pub var has_caddie = false
 // Once the player starts on the next shot, the report of the last one gets out of the way.
 pub var is_lining_up = false
 
-pub live caddie_call = if @has_caddie { some(caddie.call(@play, @next_launch)) } else { none }
-pub live forecast = if @play.is_ball_out() { none } else { some(@play.forecast(@next_launch)) }
+pub live caddie_call = if @has_caddie and @can_swing {
+  some(caddie.call(@play, @next_launch))
+} else {
+  none
+}
+
+pub live forecast = if @can_swing { some(@play.forecast(@next_launch)) } else { none }
 pub live landing = aiming.landing(@next_launch)
 
 pub fn open_panel(opened: Panel) {
@@ -48,7 +67,7 @@ pub fn open_replay() {
 
 pub fn close_panel() { @panel = none }
 
-pub fn go_to(hole: HoleNumber) {
+fn visit(hole: HoleNumber) {
   @number = hole
   @play = Play(course.hole(hole))
   @pebble_target = @play.hole.tip.pebble
@@ -57,13 +76,52 @@ pub fn go_to(hole: HoleNumber) {
   close_panel()
 }
 
+pub fn go_to(hole: HoleNumber) {
+  @round_id = none
+  visit(hole)
+}
+
+pub action start_round() {
+  skip if running
+
+  if not @saved_book.change(it => it.start(may_discard: false)) {
+    is_sure = await dialog.confirm(
+      "Discard your unfinished round?",
+      detail: "Your stars and your best round stay.",
+      accept: "Discard it",
+      decline: "Keep it",
+      is_destructive: true,
+    )
+    if not is_sure { return }
+    _ = @saved_book.change(it => it.start(may_discard: true))
+  }
+
+  resume_round()
+}
+
 // After the last hole comes the scorecard.
+pub fn resume_round() {
+  latest = @book.latest else return
+  @round_id = latest.id
+  if latest.next_hole() is some(next) { visit(next) } else { open_panel(:scorecard) }
+}
+
+// Charges the round for a move, and says whether it may be made. In practice, any move may.
+fn charge(move: Move) -> Bool {
+  (id, pond) = (@round?.id else return true, @play)
+  @saved_book.change(it => it.make(id, move, pond))
+}
+
+pub fn pick_up() { _ = charge(:pick_up) }
+
 pub fn go_on() {
+  if @round is not none { return resume_round() }
   if HoleNumber.of(@number + 1) is some(next) { go_to(next) } else { open_panel(:scorecard) }
 }
 
 // The caddie sets up the shot on arriving, and the player may then change it.
 pub fn toggle_caddie() {
+  if not @has_caddie and not charge(:call_caddie) { return }
   @has_caddie = not @has_caddie
   if @has_caddie {
     @next_launch = @play.hole.tip.launch
@@ -93,12 +151,12 @@ pub fn nudge_pebble_target(step: Spot) {
 }
 
 pub fn throw_pebble() {
-  @play.throw_pebble(@pebble_target)
+  if charge(:throw(@pebble_target)) { @play.throw_pebble(@pebble_target) }
   line_up()
 }
 
 pub fn begin_backswing() {
-  if @backswing is none and not @play.is_ball_out() { @backswing = 0.0 }
+  if @backswing is none and @can_swing { @backswing = 0.0 }
   line_up()
 }
 
@@ -110,6 +168,7 @@ pub fn release_backswing() {
 
 pub fn swing() {
   @backswing = none
+  if not charge(:swing) { return }
   if not @play.is_ball_out() { sounds.play(:swing) }
   @play.swing(@next_launch)
   @is_lining_up = false
@@ -128,6 +187,7 @@ fn advance(milliseconds: Size) {
   was_ball_out = @play.is_ball_out()
   @play.advance(milliseconds)
   if was_ball_out and @play.outcome() is some(:made(_)) { record() }
+  if was_ball_out and not @play.is_ball_out() { _ = charge(:settle) }
   for cue in cues.since(@play, @play.now - milliseconds) { sounds.play(cue) }
 }
 

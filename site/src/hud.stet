@@ -2,20 +2,39 @@
 import icons { Icon }
 import ./course { hole_count }
 import ./game
+import ./round { Round }
+import ./score { Score }
 import ./scorecard { StarRow }
 import ./sounds
 import ./words
 
 pub view HoleTitle() {
-  <hgroup class="hole glass">
-    <h1>"Skip It to the Green"</h1>
-    <h2>"{game.number}. {game.play.hole.name}"</h2>
+  <div class="hole glass">
+    <hgroup>
+      <h1>"Skip It to the Green"</h1>
+      <h2>"{game.number}. {game.play.hole.name}"</h2>
+    </hgroup>
+    if game.round is some(round) {
+      <Standing round={round}/>
+    } else {
+      <button class="gold" on.click={game.start_round()}>"Play a round"</button>
+    }
     if game.has_caddie {
       <p><b>"Caddie: "</b>{game.play.hole.tip.advice}</p>
     } else {
       <p>{game.play.hole.lesson}</p>
     }
-  </hgroup>
+  </div>
+}
+
+view Standing(round: Round) {
+  live score = round.on(game.number)
+
+  <dl class="standing" role="status">
+    <div><dt>"Par"</dt><dd>"{@score.par}"</dd></div>
+    <div><dt>"Strokes"</dt><dd>"{@score.total() else @score.strokes()}"</dd></div>
+    <div><dt>"Total"</dt><dd>{words.against_par(round.over_par())}</dd></div>
+  </dl>
 }
 
 pub view SkipCount() {
@@ -36,24 +55,47 @@ pub view Report() {
   live outcome = game.play.outcome()
 
   <div class="report" role="status">
-    if @outcome is some(ended) and game.play.shot is some(shot) {
+    if game.has_hole_ended and game.hole_score is some(score) {
+      <ScoreReport score={score}/>
+    } else if @outcome is some(ended) and game.play.shot is some(shot) {
       <div class="result glass" class.made={ended is :made(_)} class.brief={game.is_lining_up}>
         <div>
           if ended is :made(stars) { <StarRow count={stars}/> }
           <h3>{words.headline(shot, ended)}</h3>
           <p>{words.detail(shot, ended, game.play.hole)}</p>
         </div>
-        <div class="choices">
-          if ended is :made(_) {
-            <button class="gold" on.click={game.go_on()}>
-              if game.number < hole_count { "Next hole" } else { "See your card" }
-            </button>
-          }
-          if game.can_replay {
-            <button on.click={game.open_replay()}><Icon name={icons.zoom_in}/>"Replay"</button>
-          }
-        </div>
+        <Choices can_go_on={ended is :made(_)}/>
       </div>
+    }
+  </div>
+}
+
+// This never shrinks, since there's no next shot to make way for.
+view ScoreReport(score: Score) {
+  <div class="result glass" class.made={score.end != :picked_up}>
+    <div>
+      <h3>{words.score_name(score)}</h3>
+      <p>{words.score_detail(score)}</p>
+      if game.play.outcome() is some(ended) and game.play.shot is some(shot) {
+        <p class="last-shot">
+          if ended is :made(stars) { <StarRow count={stars}/> }
+          <span>{words.headline(shot, ended)}</span>
+        </p>
+      }
+    </div>
+    <Choices can_go_on={true}/>
+  </div>
+}
+
+view Choices(can_go_on: Bool) {
+  <div class="choices">
+    if can_go_on {
+      <button class="gold" on.click={game.go_on()}>
+        if game.number < hole_count { "Next hole" } else { "See your card" }
+      </button>
+    }
+    if game.can_replay {
+      <button on.click={game.open_replay()}><Icon name={icons.zoom_in}/>"Replay"</button>
     }
   </div>
 }
@@ -79,7 +121,7 @@ pub view Menu() {
 
 pub view CaddieCall() {
   <div class="call" role="status">
-    if not game.play.is_ball_out() and game.caddie_call is some(call) {
+    if game.caddie_call is some(call) {
       <span class="glass {call.name}">{call.text}</span>
     }
   </div>

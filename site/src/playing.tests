@@ -1,6 +1,7 @@
 // Steps that the page tests share.
 import test_tabs { BrowserTab, becomes_true, css, open_blank_tab }
 import ./course { HoleNumber, hole }
+import ./launch { Launch }
 
 // A small window and few frames keep the tests quick. Neither changes what a shot does.
 pub fn open_game(has_touch: Bool = false) -> BrowserTab {
@@ -49,3 +50,22 @@ pub fn water_level(tab: BrowserTab, canvas: Str, across: F64, line: F64, meters:
 pub fn degrees_in(text: Str) -> F64 {
   text.replace("°", "").replace("−", "-").to_float() else panic("that isn't an angle")
 }
+
+pub fn open_round() -> BrowserTab {
+  tab = open_game()
+  tab.click("Play a round")
+  tab
+}
+
+pub fn hit(tab: BrowserTab, launch: Launch) {
+  set_launch(tab, launch.aim, launch.loft, launch.speed, launch.spin)
+  tab.click("Swing")
+}
+
+// The hole's number and par, its strokes, and the round's total.
+pub fn standing(tab: BrowserTab) -> Text {
+  [par, strokes, total] = tab.texts(css(".standing dd")) else return "practice"
+  "hole {tab.texts(css(".hole h2"))[0].cut('.').0}, par {par}: {strokes}, {total}"
+}
+
+pub const pick_up_button = css("#pick-up")

@@ -1,8 +1,9 @@
-// What the page says about a contact or a shot.
+// What the page says about a contact, a shot or a score.
 import ./contact { Contact, Impact, Verdict, slowest_skip }
 import ./course { Hole }
 import ./layout { Obstacle }
 import ./outcome { Outcome }
+import ./score { Score }
 import ./shot { Shot }
 
 pub fn degrees(angle: F64) -> Text { "{angle.to_fixed(1)}°" }
@@ -114,4 +115,32 @@ pub fn detail(shot: Shot, outcome: Outcome, hole: Hole) -> Text {
       "It got there with {shot.skips()} of the {hole.skips_needed} skips that this hole needs."
     :sank => whole_reason(shot)
   }
+}
+
+pub fn against_par(over: Int) -> Text {
+  if over == 0 { "E" } else if over > 0 { "+{over}" } else { "−{-over}" }
+}
+
+// These two are for a hole that has ended.
+pub fn score_name(score: Score) -> Text {
+  if score.end == :picked_up { return "Picked up" }
+  if score.total() == 1 { return "Hole in one" }
+  match score.over_par() else panic("the hole hasn't ended") {
+    -2 => "Eagle"
+    -1 => "Birdie"
+    0 => "Par"
+    1 => "Bogey"
+    2 => "Double bogey"
+    over => against_par(over)
+  }
+}
+
+pub fn score_detail(score: Score) -> Text {
+  total = score.total() else panic("the hole hasn't ended")
+  var parts: List<Text> = [score.swings.with_noun("swing", "swings")]
+  if score.paid_pebbles > 0 { parts.push("{score.paid_pebbles} for pebbles") }
+  if score.has_paid_caddie { parts.push("{score.for_caddie()} for the caddie") }
+  putts = score.putts().with_noun("putt", "putts")
+  source = if total == score.strokes() { "from" } else { "the limit, after" }
+  "You scored {total}, {source} {parts.join(", ")} and {putts}."
 }

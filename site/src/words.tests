@@ -1,3 +1,5 @@
+import ./launches
+import ./play { Play }
 import ./course { hole }
 import ./launch { Launch }
 import ./water { Pond }
@@ -65,4 +67,22 @@ test "a ball that stops is measured from the cup" {
   rest = Shot.played(hole(1).layout, Pond {}, launch, 0).last_place()
   gap = (rest.x - 22.0).hypot(rest.y - 0.9)
   expect told(1, launch).ends_with("/ It stopped {gap.to_fixed(1)} m from the cup.")
+}
+
+// A hole of this par that was played on the first hole's pond, and ended with an ace.
+fn holed_in(par: course.Par, swings: Int, has_caddie: Bool = false) -> Score {
+  var score = Score(par), play = Play(course.hole(1))
+  if has_caddie { expect score.make(:call_caddie, play) }
+  for _ in 0..swings { expect score.make(:swing, play) }
+  play.swing(launches.ace)
+  play.advance(20_000)
+  expect score.make(:settle, play)
+  score
+}
+
+test "each score has its name" {
+  expect List.filled_by(10, i => score_name(holed_in(5, i + 1)))
+    == ["Hole in one", "−3", "Eagle", "Birdie", "Par", "Bogey", "Double bogey", "+3", "+4", "+5"]
+  expect score_name(holed_in(3, 1)) == "Hole in one"
+  expect score_name(holed_in(3, 1, has_caddie: true)) == "Par"
 }

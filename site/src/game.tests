@@ -1,0 +1,135 @@
+// Rounds, played through the page.
+import test_tabs { BrowserTab, css, wait }
+import ./launches { ace, safe_shot, sinker }
+import ./playing { open_round, pick_up_button, result, skip_count, standing, hit }
+
+with test_tabs
+
+fn prices(tab: BrowserTab) -> List<Text> { tab.texts(css("#caddie small, #throw small")) }
+
+// Hits a ball that doesn't end the hole, lets the water settle, and returns the headline.
+fn miss(tab: BrowserTab, launch: Launch) -> Text {
+  hit(tab, launch)
+  headline = result(tab)[0]
+  expect not tab.is_visible("Next hole")
+  wait(10s)
+  headline
+}
+
+fn play_first_hole(tab: BrowserTab) {
+  expect standing(tab) == "hole 1, par 3: 0, E"
+  expect miss(tab, sinker) == "Sank after 4 skips"
+  hit(tab, safe_shot)
+  while tab.count(css(".result")) == 0 {
+    expect standing(tab) == "hole 1, par 3: 2, E" and tab.is_disabled(pick_up_button)
+    wait(200ms)
+  }
+
+  expect result(tab)[..2] == ["Bogey", "You scored 4, from 2 swings and 2 putts."]
+  expect standing(tab) == "hole 1, par 3: 4, +1" and tab.count(css(".result .lit")) == 1
+
+  before = (result(tab), skip_count(tab), tab.stored(:local, "rounds"))
+  for key in ["space", "p", "c", "left"] { tab.press(key) }
+  tab.press_in("Swing", "enter")
+  wait(400ms)
+  expect (result(tab), skip_count(tab), tab.stored(:local, "rounds")) == before
+  expect tab.attribute("Caddie", "aria-pressed") == "false" and prices(tab) == []
+  tab.click("Replay")
+  expect tab.is_visible("The last contact held")
+  tab.click("Close")
+}
+
+fn play_second_hole(tab: BrowserTab) {
+  expect miss(tab, Launch { aim: 40, loft: 20, speed: 150, spin: 4000 }) == "That doesn't count"
+  expect result(tab)[1] == "It got there with 4 of the 6 skips that this hole needs."
+  expect standing(tab) == "hole 2, par 3: 1, +1"
+  hit(tab, Launch { aim: 75, loft: 35, speed: 135, spin: 2000 })
+  expect result(tab)[..2] == ["Par", "You scored 3, from 2 swings and 1 putt."]
+  expect standing(tab) == "hole 2, par 3: 3, +1"
+}
+
+fn play_third_hole(tab: BrowserTab) {
+  tab.set_frame_rate(10)
+  expect prices(tab) == ["+2 strokes"]
+  for (key, pause, strokes) in [("p", 300ms, 0), ("p", 700ms, 0), ("p", 0s, 1)] {
+    tab.press(key)
+    expect standing(tab) == "hole 3, par 4: {strokes}, +1"
+    expect prices(tab) == ["+2 strokes", "+1 stroke"]
+    wait(pause)
+  }
+
+  for _ in 0..3 {
+    tab.press("c")
+    expect standing(tab) == "hole 3, par 4: 3, +1" and prices(tab) == ["+1 stroke"]
+  }
+
+  wait(10s)
+  tab.click("Swing")
+  expect result(tab)[0] == "Hit the log" and standing(tab) == "hole 3, par 4: 4, +1"
+  wait(10s)
+  expect prices(tab) == []
+  tab.click("Throw pebble")
+  expect standing(tab) == "hole 3, par 4: 4, +1"
+  wait(1800ms)
+  tab.click("Swing")
+  expect standing(tab) == "hole 3, par 4: 5, +1"
+  expect result(tab)[..2]
+    == ["+3", "You scored 7, from 2 swings, 1 for pebbles, 2 for the caddie and 2 putts."]
+  expect tab.is_visible("On the green, with 2 skips!") and standing(tab) == "hole 3, par 4: 7, +4"
+}
+
+test "a round counts swings, pebbles, the caddie and putts" {
+  set_time_limit(5m)
+  tab = open_round()
+  play_first_hole(tab)
+  tab.click("Next hole")
+  play_second_hole(tab)
+  tab.click("Next hole")
+  play_third_hole(tab)
+  tab.click("Next hole")
+  expect standing(tab) == "hole 4, par 4: 0, +4" and prices(tab) == ["+2 strokes"]
+}
+
+fn after_sinkers(count: Int) -> BrowserTab {
+  tab = open_round()
+  for _ in 0..count { expect miss(tab, sinker) == "Sank after 4 skips" }
+  tab
+}
+
+test "six sinkers and the safe shot make 9, and score 8" {
+  set_time_limit(4m)
+  tab = after_sinkers(6)
+  hit(tab, safe_shot)
+  expect result(tab)[..2] == ["+5", "You scored 8, the limit, after 7 swings and 2 putts."]
+  expect standing(tab) == "hole 1, par 3: 8, +5"
+}
+
+test "seven sinkers and the caddie end the hole at once" {
+  set_time_limit(4m)
+  tab = after_sinkers(7)
+  tab.press("c")
+  expect tab.texts(css(".result h3")) == ["Picked up"] and standing(tab) == "hole 1, par 3: 8, +5"
+}
+
+test "the eighth sinker is picked up only once it has sunk" {
+  set_time_limit(4m)
+  tab = after_sinkers(7)
+  hit(tab, sinker)
+  wait(1s)
+  tab.fire_event(pick_up_button, "click")
+  expect tab.count(css(".result")) == 0 and standing(tab) == "hole 1, par 3: 8, E"
+  expect result(tab)
+    == ["Picked up", "You scored 8, from 8 swings and 0 putts.", "Sank after 4 skips"]
+  expect standing(tab) == "hole 1, par 3: 8, +5"
+}
+
+test "a swing that's called off costs nothing" {
+  tab = open_round()
+  tab.key_down("space")
+  tab.press("escape")
+  tab.key_up("space")
+  expect standing(tab) == "hole 1, par 3: 0, E"
+  tab.press("space")
+  tab.press_in("Swing", "enter")
+  expect standing(tab) == "hole 1, par 3: 1, E"
+}
