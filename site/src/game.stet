@@ -4,7 +4,7 @@ import widgets/dialog
 import ./aiming
 import ./caddie
 import ./card { Card }
-import ./course { HoleNumber }
+import ./course { HoleNumber, hole_count }
 import ./cues
 import ./launch { Launch }
 import ./play { Play }
@@ -28,6 +28,11 @@ var round_id: Size? = none
 pub live round = if @book.latest?.id == @round_id { @book.latest } else { none }
 pub live hole_score = @round?.on(@number)
 
+// A reload goes back to what this tab was playing, and a new tab to what was last chosen in any.
+live was_in_round_here = storage.slot("in_round_here", false, area: :session)
+live was_in_round = storage.slot("in_round", false)
+
+pub live is_round_waiting = @round is none and @book.has_unfinished()
 pub live has_hole_ended = @hole_score?.total() is not none
 pub live can_swing = not @play.is_ball_out() and not @has_hole_ended
 
@@ -77,6 +82,8 @@ fn visit(hole: HoleNumber) {
 }
 
 pub fn go_to(hole: HoleNumber) {
+  if @round is not none { lose_ball() }
+  if @book.latest is not none { remember(is_in_round: false) }
   @round_id = none
   visit(hole)
 }
@@ -101,10 +108,24 @@ pub action start_round() {
 
 // After the last hole comes the scorecard.
 pub fn resume_round() {
+  lose_ball()
   latest = @book.latest else return
+  if @round is none or not latest.is_finished() { visit(latest.next_hole() else hole_count) }
   @round_id = latest.id
-  if latest.next_hole() is some(next) { visit(next) } else { open_panel(:scorecard) }
+  remember(is_in_round: not latest.is_finished())
+  if latest.is_finished() { open_panel(:scorecard) }
 }
+
+task return_to_round {
+  if @was_in_round_here.found else @was_in_round.value { resume_round() }
+}
+
+fn remember(is_in_round: Bool) {
+  @was_in_round_here.set(is_in_round)
+  @was_in_round.set(is_in_round)
+}
+
+fn lose_ball() { @saved_book.change(it => it.lose_ball()) }
 
 // Charges the round for a move, and says whether it may be made. In practice, any move may.
 fn charge(move: Move) -> Bool {

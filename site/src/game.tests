@@ -1,5 +1,5 @@
 // Rounds, played through the page.
-import test_tabs { BrowserTab, css, wait }
+import test_tabs { BrowserTab, css, open_tab, wait }
 import ./launches { ace, safe_shot, sinker }
 import ./playing { open_round, pick_up_button, result, skip_count, standing, hit }
 
@@ -78,7 +78,34 @@ fn play_third_hole(tab: BrowserTab) {
   expect tab.is_visible("On the green, with 2 skips!") and standing(tab) == "hole 3, par 4: 7, +4"
 }
 
-test "a round counts swings, pebbles, the caddie and putts" {
+fn practice(tab: BrowserTab, name: Str) {
+  tab.click("Holes")
+  tab.click(name)
+  expect standing(tab) == "practice"
+}
+
+fn play_fourth_hole(tab: BrowserTab) {
+  tab.click("Swing")
+  wait(400ms)
+  tab.reload()
+  expect standing(tab) == "hole 4, par 4: 1, +4" and tab.is_enabled("Swing")
+
+  practice(tab, "1. Still Water")
+  tab.click("Caddie")
+  hit(tab, ace)
+  expect result(tab)[0].starts_with("In the cup")
+  tab.click("Holes")
+  expect tab.count(css("tr:nth-child(1) .lit")) == 3
+  tab.click("Close")
+
+  tab.click("Resume round")
+  expect standing(tab) == "hole 4, par 4: 1, +4" and not tab.has_text(css(".hole"), "Caddie:")
+  tab.click(pick_up_button)
+  expect result(tab) == ["Picked up", "You scored 9, the limit, after 1 swing and 0 putts."]
+  expect standing(tab) == "hole 4, par 4: 9, +9"
+}
+
+test "a round counts swings, pebbles, the caddie and putts, through a reload and practice" {
   set_time_limit(5m)
   tab = open_round()
   play_first_hole(tab)
@@ -88,6 +115,7 @@ test "a round counts swings, pebbles, the caddie and putts" {
   play_third_hole(tab)
   tab.click("Next hole")
   expect standing(tab) == "hole 4, par 4: 0, +4" and prices(tab) == ["+2 strokes"]
+  play_fourth_hole(tab)
 }
 
 fn after_sinkers(count: Int) -> BrowserTab {
@@ -132,4 +160,109 @@ test "a swing that's called off costs nothing" {
   tab.press("space")
   tab.press_in("Swing", "enter")
   expect standing(tab) == "hole 1, par 3: 1, E"
+}
+
+test "an ace that's out at a reload is lost, and an ended hole stays ended" {
+  set_time_limit(2m)
+  tab = open_round()
+  hit(tab, ace)
+  wait(1s)
+  tab.reload()
+  wait(8s)
+  expect standing(tab) == "hole 1, par 3: 1, E" and tab.count(css(".result")) == 0
+  hit(tab, ace)
+  expect result(tab)[..2] == ["Birdie", "You scored 2, from 2 swings and 0 putts."]
+  expect standing(tab) == "hole 1, par 3: 2, −1"
+  tab.reload()
+  expect standing(tab) == "hole 2, par 3: 0, −1"
+}
+
+test "a used free pebble and a paid caddie stand, and the round waits through a reload" {
+  set_time_limit(2m)
+  tab = open_round()
+  tab.press("p")
+  tab.press("c")
+  practice(tab, "1. Still Water")
+  tab.press("p")
+  tab.press("space")
+  tab.reload()
+  expect standing(tab) == "practice" and prices(tab) == []
+  tab.click("Resume round")
+  expect standing(tab) == "hole 1, par 3: 2, E" and prices(tab) == ["+1 stroke"]
+  expect tab.has_text(css(".hole"), "Drag the gold ring")
+  tab.press("c")
+  tab.press("p")
+  expect standing(tab) == "hole 1, par 3: 3, E"
+}
+
+test "a hole whose last ball is lost is picked up" {
+  set_time_limit(2m)
+  tab = open_round()
+  for _ in 0..7 {
+    tab.press("space")
+    tab.reload()
+  }
+
+  hit(tab, ace)
+  if each(true, false) {
+    tab.reload()
+  } else {
+    practice(tab, "1. Still Water")
+    tab.click("Resume round")
+  }
+
+  expect standing(tab) == "hole 2, par 3: 0, +5"
+}
+
+fn open_second_tab() -> BrowserTab {
+  tab = open_tab("/")
+  tab.resize(720, 540)
+  tab.set_frame_rate(5)
+  tab
+}
+
+test "two tabs' strokes add up, and the first to end a hole sets its score" {
+  set_time_limit(3m)
+  first = open_round()
+  second = open_second_tab()
+  first.press("p")
+  second.press("p")
+  hit(first, ace)
+  hit(second, sinker)
+  expect standing(first) == "hole 1, par 3: 3, E" and standing(second) == standing(first)
+
+  // The ace waits in the air while its tab shows the help.
+  first.click("How to play")
+  expect result(second)[0].starts_with("Sank")
+  second.click(pick_up_button)
+  first.click("Close")
+  wait(10s)
+  for tab in [first, second] {
+    tab.press("space")
+    expect result(tab)[0] == "Picked up" and standing(tab) == "hole 1, par 3: 8, +5"
+  }
+
+  second.click("Next hole")
+  second.click(pick_up_button)
+  first.click("Next hole")
+  expect standing(first) == "hole 3, par 4: 0, +10"
+}
+
+test "a reload returns each tab to what it was playing" {
+  set_time_limit(2m)
+  first = open_round()
+  second = open_second_tab()
+  practice(second, "2. Pitter-Patter")
+  first.reload()
+  second.reload()
+  expect standing(first) == "hole 1, par 3: 0, E" and standing(second) == "practice"
+}
+
+test "strokes still count when the browser can't save them" {
+  set_time_limit(2m)
+  tab = open_round()
+  tab.set_storage_full(true)
+  tab.press("c")
+  tab.press("space")
+  expect standing(tab) == "hole 1, par 3: 3, E"
 }

@@ -16,6 +16,8 @@ pub view HoleTitle() {
     </hgroup>
     if game.round is some(round) {
       <Standing round={round}/>
+    } else if game.is_round_waiting {
+      <button class="gold" on.click={game.resume_round()}>"Resume round"</button>
     } else {
       <button class="gold" on.click={game.start_round()}>"Play a round"</button>
     }
