@@ -180,7 +180,16 @@ dialog h2 { margin: 0; font-size: 1.5rem }
 .help ul { display: grid; align-content: start; gap: 0.8rem; margin: 0; padding: 0; list-style: none }
 .help b { color: var(--gold) }
 
-.scorecard { width: 34rem }
+.scorecard { width: 42rem; max-width: calc(100vw - 1rem) }
+.rounds { display: flex; flex-wrap: wrap; align-items: center; justify-content: space-between; gap: 0.6rem 1.5rem }
+.totals { display: flex; gap: 1.4rem; margin: 0 }
+.totals div { display: block }
+.totals dt { color: var(--pale); font-size: 0.8rem }
+.totals dd { margin: 0; font-size: 1.15rem; font-weight: 700; white-space: nowrap }
+.mark { display: inline-grid; place-items: center; width: 1.8em; height: 1.8em; margin-inline-end: -0.3em; font-weight: 700; line-height: 1 }
+.mark.under { border: 2px solid; border-radius: 50%; color: var(--mint) }
+.mark.over { border: 2px solid; color: var(--coral) }
+.legend { margin: 0; color: var(--pale); font-size: 0.8rem }
 .scorecard [aria-current="true"] { color: var(--gold); font-weight: 700 }
 
 /* A narrow screen stacks the controls, and shrinks what covers the pond. */
@@ -213,6 +222,8 @@ dialog h2 { margin: 0; font-size: 1.5rem }
 
   .replay, .scorecard { padding-inline: 0.9rem }
   dialog :is(td, th) { padding-inline: 0.25rem; font-size: 0.75rem }
+  .scorecard table :is(td, th, button) { white-space: normal }
+  .scorecard .stars { font-size: 0.8rem }
   .replay .contacts :is(td, th) { padding-inline: 0.25rem; white-space: normal }
 }
 

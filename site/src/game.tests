@@ -1,7 +1,7 @@
 // Rounds, played through the page.
-import test_tabs { BrowserTab, css, open_tab, wait }
+import test_tabs { BrowserTab, css, wait }
 import ./launches { ace, safe_shot, sinker }
-import ./playing { open_round, pick_up_button, result, skip_count, standing, hit }
+import ./playing { open_game, open_round, pick_up_button, result, skip_count, standing, hit }
 
 with test_tabs
 
@@ -214,17 +214,10 @@ test "a hole whose last ball is lost is picked up" {
   expect standing(tab) == "hole 2, par 3: 0, +5"
 }
 
-fn open_second_tab() -> BrowserTab {
-  tab = open_tab("/")
-  tab.resize(720, 540)
-  tab.set_frame_rate(5)
-  tab
-}
-
 test "two tabs' strokes add up, and the first to end a hole sets its score" {
   set_time_limit(3m)
   first = open_round()
-  second = open_second_tab()
+  second = open_game()
   first.press("p")
   second.press("p")
   hit(first, ace)
@@ -251,7 +244,7 @@ test "two tabs' strokes add up, and the first to end a hole sets its score" {
 test "a reload returns each tab to what it was playing" {
   set_time_limit(2m)
   first = open_round()
-  second = open_second_tab()
+  second = open_game()
   practice(second, "2. Pitter-Patter")
   first.reload()
   second.reload()

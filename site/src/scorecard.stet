@@ -5,8 +5,10 @@ import widgets/dialog
 import ./card
 import ./course { HoleNumber, hole_count }
 import ./game
+import ./round { Round }
+import ./words
 
-data Line { hole: HoleNumber, name: Text, needed: Int, skips: Int, stars: Int }
+data Line { hole: HoleNumber, name: Text, needed: Int, skips: Int, stars: Int, par: Int }
 Line is fields.Fields
 
 pub view StarRow(count: Int) {
@@ -22,6 +24,7 @@ pub view Scorecard() {
     needed: course.hole(hole).skips_needed,
     skips: game.scores.best(hole)?.skips else 0,
     stars: game.scores.stars_on(hole),
+    par: course.hole(hole).par,
   })
 
   live columns = [
@@ -29,6 +32,9 @@ pub view Scorecard() {
     data_table.column("needed", "Needs", sortable: false, numeric: true),
     data_table.column("skips", "Most skips", sortable: false, numeric: true),
     data_table.column("stars", "Stars", sortable: false),
+    data_table.column("par", "Par", sortable: false, numeric: true),
+    data_table.column("score", "Score", sortable: false, numeric: true, has_data: false),
+    data_table.column("best", "Best", sortable: false, numeric: true, has_data: false),
   ]
   live table = data_table.table(@lines, line => "{line.hole}", @columns)
 
@@ -36,7 +42,9 @@ pub view Scorecard() {
     <header>
       <hgroup>
         <h2>
-          if game.scores.first_unfinished() is none {
+          if game.round is some(played) and played.is_finished() {
+            if game.book.is_latest_best() { "A new best round!" } else { "Round finished" }
+          } else if game.scores.first_unfinished() is none {
             "You've crossed all nine!"
           } else {
             "Scorecard"
@@ -46,6 +54,32 @@ pub view Scorecard() {
       </hgroup>
       <button on.click={game.close_panel()}>"Close"</button>
     </header>
+    <div class="rounds">
+      <dl class="totals">
+        <div><dt>"Par"</dt><dd>"{@lines.sum(line => line.par)}"</dd></div>
+        if game.book.latest is some(latest) {
+          <div>
+            <dt>
+              if latest.is_finished() {
+                "Total"
+              } else {
+                "After {latest.holes_ended().with_noun("hole", "holes")}"
+              }
+            </dt>
+            <dd>{total_text(latest)}</dd>
+          </div>
+        }
+        <div><dt>"Best round"</dt><dd>{game.book.best.map(total_text) else "None yet"}</dd></div>
+      </dl>
+      <div class="row">
+        if game.is_round_waiting {
+          <button class="gold" on.click={game.resume_round()}>"Resume round"</button>
+        }
+        <button class.gold={not game.book.has_unfinished()} on.click={game.start_round()}>
+          "Play a round"
+        </button>
+      </div>
+    </div>
     <data_table.Table table={@table} label="Holes" cards={false}>
       view cell(line, field) {
         match field {
@@ -58,9 +92,41 @@ pub view Scorecard() {
           </button>
           "needed" => "{line.needed}"
           "skips" => if line.stars == 0 { "–" } else { "{line.skips}" }
+          "par" => "{line.par}"
+          "score" => <Mark played={game.book.latest} hole={line.hole}/>
+          "best" => <Mark played={game.book.best} hole={line.hole}/>
           else => <StarRow count={line.stars}/>
         }
       }
     </data_table.Table>
+    <p class="legend">
+      "A circle is under par, and a box is over. Choosing a hole is practice, and a round waits for you."
+    </p>
   </dialog.Dialog>
+}
+
+fn total_text(played: Round) -> Text { "{played.total()} ({words.against_par(played.over_par())})" }
+
+// One hole's score, with golf's own marks for under and over par.
+view Mark(played: Round?, hole: HoleNumber) {
+  if played?.on(hole) is some(score) and score.total() is some(total) {
+    side = if total < score.par {
+      "under par"
+    } else if total > score.par {
+      "over par"
+    } else {
+      "par"
+    }
+    <span
+      class="mark"
+      class.under={total < score.par}
+      class.over={total > score.par}
+      role="img"
+      aria-label="{total}, {side}"
+    >
+      "{total}"
+    </span>
+  } else {
+    "–"
+  }
 }

@@ -1,5 +1,8 @@
 import test_tabs { BrowserTab, css, role, wait }
-import ./playing { open_game, result, set_launch, skip_count }
+import ./launches { ace }
+import ./playing {
+  hit, open_game, open_round, pick_up_button, result, set_launch, skip_count, standing,
+}
 
 with test_tabs
 
@@ -93,4 +96,121 @@ test "the ninth hole can be chosen, and a full card says so" {
   expect tab.is_visible("18 of 27 stars. Choose any hole to play it.")
   tab.click("9. The Long Way Home")
   expect tab.texts(css(".hole h2")) == ["9. The Long Way Home"]
+}
+
+fn totals(tab: BrowserTab) -> List<Text> { tab.texts(css(".totals dd")) }
+fn heading(tab: BrowserTab) -> Text { tab.texts(css("dialog h2")).join("") }
+fn start_from_card(tab: BrowserTab) { tab.click(css("dialog button", text: "Play a round")) }
+
+fn pick_up_from(tab: BrowserTab, first: Int) {
+  for number in first..=9 {
+    tab.click(pick_up_button)
+    tab.click(if number < 9 { "Next hole" } else { "See your card" })
+  }
+}
+
+fn ace_the_first(tab: BrowserTab) {
+  hit(tab, ace)
+  expect result(tab)[0] == "Hole in one" and standing(tab) == "hole 1, par 3: 1, −2"
+  tab.click("Next hole")
+}
+
+test "the best round is the lowest that was finished, and is kept with its nine scores" {
+  set_time_limit(5m)
+  tab = open_round()
+  pick_up_from(tab, 1)
+  expect heading(tab) == "A new best round!" and totals(tab) == ["36", "81 (+45)", "81 (+45)"]
+
+  start_from_card(tab)
+  ace_the_first(tab)
+  pick_up_from(tab, 2)
+  expect heading(tab) == "A new best round!" and totals(tab) == ["36", "74 (+38)", "74 (+38)"]
+
+  start_from_card(tab)
+  pick_up_from(tab, 1)
+  expect heading(tab) == "Round finished" and totals(tab) == ["36", "81 (+45)", "74 (+38)"]
+  expect column(tab, 6) == ["8", "8", "9", "9", "9", "10", "8", "10", "10"]
+
+  start_from_card(tab)
+  ace_the_first(tab)
+  tab.click("Holes")
+  start_from_card(tab)
+  tab.click("Keep it")
+  expect standing(tab) == "hole 2, par 3: 0, −2" and totals(tab) == ["36", "1 (−2)", "74 (+38)"]
+  start_from_card(tab)
+  tab.click("Discard it")
+  expect standing(tab) == "hole 1, par 3: 0, E" and tab.count(css("dialog")) == 0
+
+  tab.reload()
+  tab.click("Holes")
+  expect totals(tab) == ["36", "0 (E)", "74 (+38)"] and tab.count(css("td .lit")) == 3
+  expect column(tab, 7) == ["1", "8", "9", "9", "9", "10", "8", "10", "10"]
+}
+
+test "the card has each hole's par and score, and marks those under and over par" {
+  set_time_limit(2m)
+  tab = open_round()
+  ace_the_first(tab)
+  hit(tab, course.hole(2).tip.launch)
+  expect result(tab)[0] == "Birdie"
+  tab.click("Next hole")
+  tab.click(pick_up_button)
+  tab.click("Next hole")
+  tab.press("space")
+  tab.click("Holes")
+  expect column(tab, 5) == ["3", "3", "4", "4", "4", "5", "3", "5", "5"]
+  expect column(tab, 6)[..4] == ["1", "2", "9", "–"]
+    and totals(tab) == ["36", "12 (+2)", "None yet"]
+  expect tab.texts(css(".under")) == ["1", "2"] and tab.texts(css(".over")) == ["9"]
+  expect tab.is_visible(role(:img, "2, under par")) and tab.is_visible(role(:img, "9, over par"))
+  expect tab.is_visible("After 3 holes")
+}
+
+test "a reload after the ninth hole shows the card, and the next opens in practice" {
+  set_time_limit(2m)
+  tab = open_round()
+  for _ in 1..9 {
+    tab.click(pick_up_button)
+    tab.click("Next hole")
+  }
+
+  tab.click(pick_up_button)
+  tab.reload()
+  expect heading(tab) == "A new best round!" and totals(tab) == ["36", "81 (+45)", "81 (+45)"]
+  tab.reload()
+  expect standing(tab) == "practice" and tab.is_visible("Play a round")
+}
+
+test "a waiting round is resumed from the card, and Escape doesn't discard it" {
+  set_time_limit(2m)
+  tab = open_round()
+  tab.press("space")
+  tab.click("Holes")
+  tab.click("5. Dogleg")
+  tab.click("Holes")
+  start_from_card(tab)
+  tab.press("escape")
+  tab.click(css("dialog button", text: "Resume round"))
+  expect standing(tab) == "hole 1, par 3: 1, E"
+}
+
+test "a ball that's out in one tab finishes nothing in a round that another tab starts" {
+  set_time_limit(2m)
+  first = open_round()
+  second = open_game()
+  hit(first, ace)
+  second.click("Holes")
+  start_from_card(second)
+  second.click("Discard it")
+  expect result(first)[0].starts_with("In the cup") and standing(first) == "practice"
+  expect standing(second) == "hole 1, par 3: 0, E"
+}
+
+test "a browser that has only stars opens in practice, with those stars and no best round" {
+  tab = open_game()
+  store_card(tab, [3, 1])
+  tab.reload()
+  expect standing(tab) == "practice" and tab.is_visible("3. The Log")
+  tab.click("Holes")
+  expect tab.count(css("td .lit")) == 4 and totals(tab) == ["36", "None yet"]
 }
