@@ -163,6 +163,7 @@ button:not(.gold, .link, .glass):hover { background: #25525b }
 dialog { --background: #0e282e; --card: #0e282e; --popover: #0e282e; background: #0e282e; color: white }
 dialog header { display: flex; flex-wrap: nowrap; align-items: start; justify-content: space-between; gap: 1rem }
 dialog h2 { margin: 0; font-size: 1.5rem }
+[role="alertdialog"] p { margin: 0 }
 
 .replay { width: 54rem; max-width: calc(100vw - 1rem); gap: 0.7rem }
 .film { display: grid; flex: none; overflow: hidden; border-radius: 10px }
@@ -191,6 +192,24 @@ dialog h2 { margin: 0; font-size: 1.5rem }
 .mark.over { border: 2px solid; color: var(--coral) }
 .legend { margin: 0; color: var(--pale); font-size: 0.8rem }
 .scorecard [aria-current="true"] { color: var(--gold); font-weight: 700 }
+
+/* A round has a fourth button to fit in. */
+@media (max-width: 62rem) {
+  .controls:has(#pick-up) { column-gap: 0.8rem }
+  .controls:has(#pick-up) .sliders { column-gap: 1rem }
+  .actions:has(#pick-up) { gap: 0.3rem }
+  .actions:has(#pick-up) button { padding-inline: 0.3rem }
+  .actions:has(#pick-up) .swing { width: 6.2rem; min-width: 0 }
+  .actions:has(#pick-up) button:not(.swing) { min-width: 4rem; font-size: 0.8rem }
+}
+
+@media (max-width: 40rem), (max-height: 30rem) {
+  .hole { column-gap: 0.4rem }
+  .hole button { height: 1.9rem; min-height: 0; padding-inline: 0.6rem; font-size: 0.8rem }
+  .standing { gap: 0.5rem }
+  .standing dt { font-size: 0.65rem; line-height: 1.1 }
+  .standing dd { font-size: 1.05rem; line-height: 1.1 }
+}
 
 /* A narrow screen stacks the controls, and shrinks what covers the pond. */
 
@@ -222,9 +241,18 @@ dialog h2 { margin: 0; font-size: 1.5rem }
 
   .replay, .scorecard { padding-inline: 0.9rem }
   dialog :is(td, th) { padding-inline: 0.25rem; font-size: 0.75rem }
-  .scorecard table :is(td, th, button) { white-space: normal }
+  .replay .contacts :is(td, th), .scorecard table :is(td, th) { padding-inline: 0.25rem; white-space: normal }
+  .scorecard .link { white-space: normal }
   .scorecard .stars { font-size: 0.8rem }
-  .replay .contacts :is(td, th) { padding-inline: 0.25rem; white-space: normal }
+}
+
+@media (max-width: 23rem) {
+  .corner, .menu { gap: 0.2rem }
+  .skips { padding-inline: 0.4rem }
+  .menu .icon { width: 2.2rem }
+  .actions .swing small { white-space: normal }
+  .mark { margin: 0 }
+  .scorecard table :is(td, th) { padding-inline: 0.1rem }
 }
 
 /* A phone on its side has little height to spare. */
@@ -237,16 +265,26 @@ dialog h2 { margin: 0; font-size: 1.5rem }
   .hole h2 { margin: 0; font-size: 1rem }
   .hole p { font-size: 0.72rem }
   .corner { flex-direction: row }
+  .menu button, .skips { height: 2rem; min-height: 0 }
 
   /* The report keeps to the right, since the ring and the pebble's target start on the left. */
   .shelf { inset: auto 0.4rem 0.4rem; flex-direction: column; gap: 0.3rem }
   .report { max-width: 38vw }
+  .report:has(.scored) { max-width: 52vw }
   .result { gap: 0.5rem; padding: 0.35rem 0.6rem }
   .result h3, .result .stars { font-size: 0.95rem }
   .result p { font-size: 0.72rem }
 
   .controls { gap: 1rem; padding: 0.3rem 0.8rem }
   .slider { gap: 0 }
+}
+
+/* Stacking would leave the smallest of those too little pond for both a report and the flag. */
+
+@media (max-height: 30rem) and (min-width: 38rem) {
+  .hud { flex-direction: row; align-items: start }
+  .controls { flex-direction: row; align-items: center }
+  .swing { flex: none }
 }
 
 @media (prefers-reduced-motion: reduce) {

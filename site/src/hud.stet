@@ -74,7 +74,7 @@ pub view Report() {
 
 // This never shrinks, since there's no next shot to make way for.
 view ScoreReport(score: Score) {
-  <div class="result glass" class.made={score.end != :picked_up}>
+  <div class="result scored glass" class.made={score.end != :picked_up}>
     <div>
       <h3>{words.score_name(score)}</h3>
       <p>{words.score_detail(score)}</p>

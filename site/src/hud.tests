@@ -1,12 +1,17 @@
-import test_tabs { BoundingBox, BrowserTab, css }
+import test_tabs { BoundingBox, BrowserTab, css, wait }
 import ./aiming
 import ./course { HoleNumber, hole }
 import ./draw/camera { Camera }
 import ./launch { Launch }
-import ./playing { open_hole, result, set_launch }
+import ./playing { hit, open_hole, open_round, pick_up_button, result, set_launch }
 import ./vector
 
 with test_tabs
+
+const screens = [
+  (780, 360), (640, 360), (667, 375), (844, 390), (932, 430), (720, 540), (390, 800), (768, 1024),
+  (1280, 800),
+]
 
 // Where the gold ring and the pebble's target start, with room for the target's label.
 fn starting_places(tab: BrowserTab, number: HoleNumber) -> List<BoundingBox> {
@@ -28,10 +33,6 @@ fn starting_places(tab: BrowserTab, number: HoleNumber) -> List<BoundingBox> {
 
 fn expect_clear_on_any_screen(tab: BrowserTab, number: HoleNumber) {
   tab.set_reduced_motion(true)
-  screens = [
-    (780, 360), (640, 360), (667, 375), (844, 390), (932, 430), (720, 540), (390, 800), (768, 1024),
-    (1280, 800),
-  ]
   covered = screens.filter(((width, height)) => {
     tab.resize(width, height)
     panels = tab.bounding_boxes(css(".result, .gauge"))
@@ -59,4 +60,91 @@ test "a report with stars and two buttons is clear of them too" {
   tab.click("Swing")
   expect result(tab)[0].ends_with("skips!")
   expect_clear_on_any_screen(tab, number)
+}
+
+// The pole is 2 m tall, and its flag flies 0.85 m to the right.
+fn flag_box(tab: BrowserTab, number: HoleNumber) -> BoundingBox {
+  pond = tab.bounding_box(css("#pond"))
+  layout = hole(number).layout
+  cup = Camera.framing(layout, pond.width, pond.height).project_flat(layout.cup)
+  BoundingBox {
+    x: cup.x,
+    y: cup.y - 2.0 * cup.scale,
+    width: 0.85 * cup.scale,
+    height: 2.0 * cup.scale,
+  }
+}
+
+const small_phones = [(360, 700), (375, 667), (320, 640)]
+
+// Says what's covered or off the screen, at each size.
+fn faults(tab: BrowserTab, number: HoleNumber) -> List<Text> {
+  var found = List<Text>()
+  for (width, height) in screens[..] + small_phones[..] {
+    tab.resize(width, height)
+    flag = flag_box(tab, number)
+
+    // Once a hole has ended, there's nothing to aim, and no marker is drawn.
+    places = if tab.is_enabled("Swing") { starting_places(tab, number) } else { [] }
+    standing = tab.bounding_box(css(".standing, .hole button"))
+    for name in [
+      ".hole", ".skips", ".menu button", ".call span", ".result", ".gauge", ".actions button",
+    ] {
+      if not tab.is_visible(css(name)) { continue }
+      for box in tab.bounding_boxes(css(name)) {
+        what = "{name} at {width}x{height}"
+        if box.overlaps(flag) { found.push("{what} covers the flag") }
+        if places.any(place => box.overlaps(place)) { found.push("{what} covers a marker") }
+        if name != ".hole" and box.overlaps(standing) { found.push("{what} covers the score") }
+        if box.x + box.width > F64(width) or box.y + box.height > F64(height) {
+          found.push("{what} is cut off")
+        }
+      }
+    }
+  }
+
+  tab.resize(720, 540)
+  found
+}
+
+fn round_at(number: HoleNumber) -> BrowserTab {
+  tab = open_round()
+  tab.set_reduced_motion(true)
+  for _ in 1..number {
+    tab.click(pick_up_button)
+    tab.click("Next hole")
+  }
+
+  tab
+}
+
+test "in a round, nothing covers the flag, the ring, the pebble's target or the score" {
+  set_time_limit(10m)
+  number: HoleNumber = each(1..10)
+  tab = round_at(number)
+  hit(tab, Launch { loft: 160, speed: 200, spin: 5000 })
+  expect result(tab)[1].starts_with("That knocked it down.")
+  expect faults(tab, number) == []
+  tab.press("c")
+  expect faults(tab, number) == []
+  for _ in 0..2 {
+    tab.press("p")
+    wait(800ms)
+  }
+
+  tab.click(pick_up_button)
+  expect faults(tab, number) == []
+}
+
+test "the first screen offers a round, or to resume one, and covers nothing" {
+  set_time_limit(3m)
+
+  // The third hole has the longest lesson, and the ninth the longest name.
+  number: HoleNumber = each(1, 3, 9)
+  tab = open_hole(number)
+  expect tab.is_visible("Play a round") and faults(tab, number) == []
+  tab.click("Play a round")
+  tab.click("Holes")
+  tab.click("{number}. {hole(number).name}")
+  expect tab.is_visible("Resume round") and faults(tab, number) == []
 }

@@ -214,3 +214,16 @@ test "a browser that has only stars opens in practice, with those stars and no b
   tab.click("Holes")
   expect tab.count(css("td .lit")) == 4 and totals(tab) == ["36", "None yet"]
 }
+
+test "a full card needs no sideways scrolling" {
+  set_time_limit(2m)
+  tab = open_round()
+  pick_up_from(tab, 1)
+  for (width, height) in [(1280, 800), (390, 800), (780, 360), (375, 667), (360, 700), (320, 640)] {
+    tab.resize(width, height)
+    sheet = tab.bounding_box(css("dialog"))
+    expect sheet.x + sheet.width <= F64(width) and not tab.overflows_horizontally(css("dialog"))
+    expect not tab.overflows_horizontally(css("dialog div:has(> table)"))
+    expect tab.bounding_boxes(css(".mark")).all(mark => mark.x + mark.width < sheet.x + sheet.width)
+  }
+}
