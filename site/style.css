@@ -179,6 +179,7 @@ dialog h2 { margin: 0; font-size: 1.5rem }
 .help { width: 46rem }
 .help .columns { --gap: 2rem }
 .help ul { display: grid; align-content: start; gap: 0.8rem; margin: 0; padding: 0; list-style: none }
+.help h3 { margin: 0.5rem 0; font-size: 1.2rem }
 .help b { color: var(--gold) }
 
 .scorecard { width: 42rem; max-width: calc(100vw - 1rem) }

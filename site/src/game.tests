@@ -259,3 +259,39 @@ test "strokes still count when the browser can't save them" {
   tab.press("space")
   expect standing(tab) == "hole 1, par 3: 3, E"
 }
+
+// Tabs to a button, and presses it.
+fn enter(tab: BrowserTab, button: Str) {
+  for _ in 0..30 {
+    if not tab.is_focused(button) { tab.press("tab") }
+  }
+
+  expect tab.is_focused(button)
+  tab.press("enter")
+}
+
+test "a round can be played by keyboard, and the help explains it" {
+  set_time_limit(2m)
+  tab = open_game()
+  enter(tab, "Play a round")
+  tab.press("c")
+  tab.press("space")
+  expect result(tab)[..2]
+    == ["Double bogey", "You scored 5, from 1 swing, 2 for the caddie and 2 putts."]
+  enter(tab, "Next hole")
+  enter(tab, pick_up_button)
+  expect standing(tab) == "hole 2, par 3: 8, +7"
+  tab.press("?")
+  expect tab.has_text(css("dialog"), "Each ball comes with one free pebble")
+  tab.press("escape")
+  enter(tab, "Holes")
+  enter(tab, "Play a round")
+  enter(tab, "Discard it")
+  tab.press("space")
+  expect standing(tab) == "hole 1, par 3: 1, E"
+}
+
+test "nothing that's pressed at random breaks a round" {
+  set_time_limit(3m)
+  open_round().run_random_steps(40)
+}

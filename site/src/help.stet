@@ -39,5 +39,28 @@ pub view Help() {
       </ul>
       <shortcuts.Sheet commands={keys.commands}/>
     </div>
+    <h3>"A round"</h3>
+    <ul>
+      <li>
+        <b>"Nine holes, par 36. "</b>
+        "Play a round takes them in order, and your lowest total is kept. Everything else is practice."
+      </li>
+      <li>
+        <b>"Strokes. "</b>
+        "A swing costs one. Each ball comes with one free pebble, and more cost one each. The caddie costs two, once a hole."
+      </li>
+      <li>
+        <b>"Putts are added. "</b>
+        "The first shot that finishes the hole ends it, with none in the cup, one inside the ring, and two elsewhere on the green."
+      </li>
+      <li>
+        <b>"Par plus five is the most. "</b>
+        "A hole is picked up for that score once its strokes reach it, or sooner if you press Pick up."
+      </li>
+      <li>
+        <b>"Leaving. "</b>
+        "Choose a hole on the scorecard to practice, and Resume round to go back. Your strokes stand, even through a reload, and a ball that was out is lost."
+      </li>
+    </ul>
   </dialog.Dialog>
 }
