@@ -58,12 +58,21 @@ pub view Controls() {
           if not game.has_hole_ended { <small>"scores {score.limit()}"</small> }
         </button>
       }
-      <button id="caddie" aria-pressed={game.has_caddie} aria-disabled={game.has_hole_ended and not game.has_caddie} on.click={game.toggle_caddie()}>
+      <button
+        id="caddie"
+        aria-pressed={game.has_caddie}
+        aria-disabled={game.has_hole_ended and not game.has_caddie}
+        on.click={game.toggle_caddie()}
+      >
         <Icon name={icons.lightbulb}/>
         "Caddie"
         <Price strokes={game.hole_score?.caddie_price() else 0}/>
       </button>
-      <button id="throw" aria-disabled={game.has_hole_ended or not game.play.can_throw()} on.click={game.throw_pebble()}>
+      <button
+        id="throw"
+        aria-disabled={game.has_hole_ended or not game.play.can_throw()}
+        on.click={game.throw_pebble()}
+      >
         <Icon name={icons.waves}/>
         if game.play.hole.has_pebbles { "Throw pebble" } else { "No pebbles" }
         <Price strokes={game.hole_score?.pebble_price() else 0}/>

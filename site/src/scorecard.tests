@@ -227,3 +227,17 @@ test "a full card needs no sideways scrolling" {
     expect tab.bounding_boxes(css(".mark")).all(mark => mark.x + mark.width < sheet.x + sheet.width)
   }
 }
+
+test "a damaged round is treated as none, and costs no stars" {
+  tab = open_round()
+  store_card(tab, [3])
+  damaged = each(
+    `{"latest":{"id":1,"scores":[{"par":3}]}}`,
+    (tab.stored(:local, "rounds") else "").replace(`"latest"`, `"best"`),
+  )
+  tab.store(:local, "rounds", damaged)
+  tab.reload()
+  tab.click("Holes")
+  expect standing(tab) == "practice" and totals(tab) == ["36", "None yet"]
+  expect tab.count(css("td .lit")) == 3
+}
