@@ -16,17 +16,21 @@ pub type Play {
   // The latest shot and the splash of the latest pebble, either of which may still be in the air.
   pub readonly shot: Shot? = none,
   pub readonly pebble: Ripple? = none,
+  // The clock stands still from when a shot is taken back until the player goes on.
+  pub readonly is_waiting: Bool = false,
+  // A shot has the time and the pond of its swing, so this is all else that taking it back needs.
+  pebble_at_swing: Ripple? = none,
 }
+  claim if @is_waiting { @shot is none }
   // While a ball is out, the pond on the screen is the one that its shot was played on.
   claim if @shot is some(shot) and @now < shot.end() { identical(@pond, shot.wake.pond) }
   claim if @shot is some(shot) { identical(shot.layout, @hole.layout) }
   // The springs and the breeze are always the hole's own.
   claim identical(@pond, Pond { ..@hole.pond(), ripples: @pond.ripples })
-  // Nothing turns the clock back, changes the hole, or takes a ripple away before it has died.
-  claim every method {
-    @now >= old @now
-      and identical(@hole, old @hole)
-      and keeps_living(old @pond.ripples, @pond.ripples, @now)
+  claim every method { identical(@hole, old @hole) }
+  // Only taking a shot back turns the clock back, or takes a ripple away before it has died.
+  claim every method except [take_back] {
+    @now >= old @now and keeps_living(old @pond.ripples, @pond.ripples, @now)
   }
 
 spec fn keeps_living(before: [Ripple], after: [Ripple], now: Time) -> Bool {
@@ -37,7 +41,9 @@ spec fn keeps_living(before: [Ripple], after: [Ripple], now: Time) -> Bool {
 
 pub fn Play.new(hole: Hole) -> Play { Play { hole, pond: hole.pond() } }
 
-pub fn Play.advance(edit self, milliseconds: Size) { @now += milliseconds }
+pub fn Play.advance(edit self, milliseconds: Size) {
+  if not @is_waiting { @now += milliseconds }
+}
 
 pub fn Play.is_ball_out(self) -> Bool { @shot is some(shot) and @now < shot.end() }
 
@@ -70,7 +76,23 @@ pub fn Play.swing(edit self, launch: Launch) {
   shot = Shot.played(@hole.layout, @pond, launch, @now)
   @pond = shot.wake.pond
   @shot = shot
+  @pebble_at_swing = @pebble
+  @is_waiting = false
 }
+
+pub fn Play.can_take_back(self) -> Bool { @shot is not none and not @is_ball_out() }
+
+// Goes back to the moment of the last swing, and waits there.
+pub fn Play.take_back(edit self) {
+  if not @can_take_back() { return }
+  shot = @shot.take() else return
+  @pond = shot.wake.found
+  @now = shot.start
+  @pebble = @pebble_at_swing
+  @is_waiting = true
+}
+
+pub fn Play.let_run(edit self) { @is_waiting = false }
 
 pub fn Play.forecast(self, launch: Launch) -> Shot {
   claim result.start == @now and identical(result.wake.found, @pond)
@@ -105,4 +127,5 @@ pub fn Play.throw_pebble(edit self, target: Spot) {
   @pond.settle(@now)
   @pond.add(pebble)
   @pebble = pebble
+  @is_waiting = false
 }

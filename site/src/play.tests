@@ -106,3 +106,85 @@ test "a low hop over a wave ends in a skip that counts" {
   launch = Launch { aim: -15, loft: 45, speed: 154, spin: 3000 }
   expect after_pebble(1, Spot { x: 9.0, y: -0.5 }, 2600, launch).outcome() is some(:made(_))
 }
+
+test "a shot that's taken back finds its waves again, long after they've died and been dropped" {
+  var play = Play(hole(3))
+  play.throw_pebble(open_water)
+  play.advance(1800)
+  play.swing(hole(3).tip.launch)
+  first = play.shot
+  for _ in 0..3 {
+    play.advance(60_000)
+    play.throw_pebble(open_water)
+    play.take_back()
+    play.advance(5000)
+    expect play.now == 1800 and play.shot is none
+    expect play.pond.ripples == [Ripple { splash: :pebble, center: open_water, born: 700 }]
+    play.swing(hole(3).tip.launch)
+    expect play.shot == first
+  }
+}
+
+// This keeps every move that stands, and taking a shot back cuts the list at its swing.
+data Diary { moves: List<Move> = [], can_take_back: Bool = false, is_waiting: Bool = false }
+
+// Plays the moves from a fresh pond, and never takes anything back.
+fn Diary.replayed(self) -> Play {
+  var play = Play(hole(8))
+  for move in @moves { make(edit play, move) }
+  play
+}
+
+fn make(edit play: Play, move: Move) {
+  match move {
+    :swing(launch) => play.swing(launch)
+    :throw => play.throw_pebble(open_water)
+    :wait(pause) => play.advance(pause)
+  }
+}
+
+// `finish` lets a ball stop, which a drawn pause seldom does.
+type Step = move(Move) | finish | take_back | let_run
+type Steps = List<Step> where it.size <= 16
+
+fn Diary.note(edit self, step: Step) {
+  play = @replayed()
+  match step {
+    :move(:swing(launch)) => if not play.is_ball_out() {
+      @moves.push(:swing(launch))
+      (@can_take_back, @is_waiting) = (true, false)
+    }
+    :move(:throw) => if play.can_throw() {
+      @moves.push(:throw)
+      @is_waiting = false
+    }
+    :move(:wait(pause)) => if not @is_waiting { @moves.push(:wait(pause)) }
+    :finish => if not @is_waiting { @moves.push(:wait(6000)) }
+    :take_back => if @can_take_back and not play.is_ball_out() {
+      @moves.truncate(@moves.find_last_where(move => move is :swing(_)) else panic("no swing"))
+      (@can_take_back, @is_waiting) = (false, true)
+    }
+    :let_run => @is_waiting = false
+  }
+}
+
+test "taking a shot back is as if it had never been hit" (steps: Steps) {
+  set_time_limit(120s)
+  var play = Play(hole(8)), diary = Diary {}
+  for step in steps {
+    diary.note(step)
+    match step {
+      :move(move) => make(edit play, move)
+      :finish => play.advance(6000)
+      :take_back => play.take_back()
+      :let_run => play.let_run()
+    }
+
+    model = diary.replayed()
+    expect (play.now, play.pebble, play.is_waiting) == (model.now, model.pebble, diary.is_waiting)
+    expect play.shot == if diary.can_take_back { model.shot } else { none }
+    for later in [0, 900] {
+      expect play.pond.surface(play.now + later) == model.pond.surface(play.now + later)
+    }
+  }
+}
