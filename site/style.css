@@ -129,6 +129,9 @@ button:not(.gold, .link, .glass):hover { background: #25525b }
 .result .last-shot .stars { margin-right: 0.3rem; font-size: 1.1em }
 .choices { display: flex; flex: none; flex-direction: column; gap: 0.4rem }
 
+.waiting { display: flex; align-items: center; justify-content: space-between; gap: 1rem; padding: 0.75rem 1rem }
+.waiting h3 { margin: 0; color: var(--mint); font-size: 1.2rem }
+
 @keyframes pop { from { scale: 1.9 } }
 @keyframes rise { from { opacity: 0; translate: 0 0.6rem } }
 

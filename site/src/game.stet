@@ -195,6 +195,15 @@ pub fn swing() {
   @is_lining_up = false
 }
 
+pub live can_try_again = @play.can_take_back() and not @has_hole_ended
+
+// Only the pond goes back. Nothing gives back a round's strokes, or costs a star.
+pub fn try_again() {
+  if @can_try_again { @play.take_back() }
+}
+
+pub fn let_run() { @play.let_run() }
+
 // How fast the pond's clock runs. It's slow in the backswing, so that a wave can be picked, and in
 // flight, so that the skips can be seen.
 fn tempo() -> F64 {
@@ -205,11 +214,11 @@ fn tempo() -> F64 {
 }
 
 fn advance(milliseconds: Size) {
-  was_ball_out = @play.is_ball_out()
+  (before, was_ball_out) = (@play.now, @play.is_ball_out())
   @play.advance(milliseconds)
   if was_ball_out and @play.outcome() is some(:made(_)) { record() }
   if was_ball_out and not @play.is_ball_out() { _ = charge(:settle) }
-  for cue in cues.since(@play, @play.now - milliseconds) { sounds.play(cue) }
+  for cue in cues.since(@play, before) { sounds.play(cue) }
 }
 
 fn record() {

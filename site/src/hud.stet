@@ -59,6 +59,8 @@ pub view Report() {
   <div class="report" role="status">
     if game.has_hole_ended and game.hole_score is some(score) {
       <ScoreReport score={score}/>
+    } else if game.play.is_waiting {
+      <Waiting/>
     } else if @outcome is some(ended) and game.play.shot is some(shot) {
       <div class="result glass" class.made={ended is :made(_)} class.brief={game.is_lining_up}>
         <div>
@@ -69,6 +71,13 @@ pub view Report() {
         <Choices can_go_on={ended is :made(_)}/>
       </div>
     }
+  </div>
+}
+
+view Waiting() {
+  <div class="waiting glass">
+    <h3>"The water is waiting"</h3>
+    <button on.click={game.let_run()}><Icon name={icons.play}/>"Let it run"</button>
   </div>
 }
 
@@ -95,6 +104,9 @@ view Choices(can_go_on: Bool) {
       <button class="gold" on.click={game.go_on()}>
         if game.number < hole_count { "Next hole" } else { "See your card" }
       </button>
+    }
+    if game.can_try_again {
+      <button on.click={game.try_again()}><Icon name={icons.rotate_ccw}/>"Try again"</button>
     }
     if game.can_replay {
       <button on.click={game.open_replay()}><Icon name={icons.zoom_in}/>"Replay"</button>

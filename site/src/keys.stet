@@ -8,6 +8,7 @@ pub type Order =
   | move_pebble(Spot)
   | throw
   | replay
+  | try_again
   | caddie
   | help
   | cancel
@@ -23,6 +24,7 @@ pub const commands: List<Command<Order>> = [
   Command { id: :move_pebble(Spot { x: -0.5 }), label: "Pebble nearer", keys: "s" },
   Command { id: :throw, label: "Throw the pebble", keys: "p" },
   Command { id: :replay, label: "Replay the last shot", keys: "r" },
+  Command { id: :try_again, label: "Try again, or let it run", keys: "t" },
   Command { id: :caddie, label: "Call or dismiss the caddie", keys: "c" },
   Command { id: :help, label: "How to play", keys: "?" },
   Command { id: :cancel, label: "Call off the swing", keys: "escape" },
@@ -36,7 +38,8 @@ pub fn press(event: KeyEvent) {
     event.prevent_default()
     if not event.repeat { game.begin_backswing() }
   } else if @listener.press(event, commands) is some(order) {
-    obey(order)
+    // A T that's held would let the water go as soon as it had brought it back.
+    if not (order == :try_again and event.repeat) { obey(order) }
   }
 }
 
@@ -53,6 +56,7 @@ fn obey(order: Order) {
     :move_pebble(step) => game.nudge_pebble_target(step)
     :throw => game.throw_pebble()
     :replay => game.open_replay()
+    :try_again => if game.play.is_waiting { game.let_run() } else { game.try_again() }
     :caddie => game.toggle_caddie()
     :help => game.open_panel(:help)
     :cancel => game.cancel_backswing()
