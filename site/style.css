@@ -121,7 +121,7 @@ button:not(.gold, .link, .glass):hover { background: #25525b }
 .result { display: flex; align-items: center; justify-content: space-between; gap: 1rem; padding: 0.75rem 1rem; animation: rise 0.25s }
 .result h3 { margin: 0; color: var(--coral); font-size: 1.2rem }
 .result.made h3 { color: var(--gold) }
-.result p { margin: 0.1rem 0 0; color: #dcebe8; font-size: 0.875rem; line-height: 1.35 }
+.result p, .waiting p { margin: 0.1rem 0 0; color: #dcebe8; font-size: 0.875rem; line-height: 1.35 }
 
 .result.brief { padding: 0; background: none; box-shadow: none }
 .result.brief > :first-child { display: none }

@@ -204,6 +204,13 @@ pub fn try_again() {
 
 pub fn let_run() { @play.let_run() }
 
+// A hole that has ended has no swing to wait for, even if it was another tab that ended it.
+task stop_waiting {
+  run while @has_hole_ended
+
+  let_run()
+}
+
 // How fast the pond's clock runs. It's slow in the backswing, so that a wave can be picked, and in
 // flight, so that the skips can be seen.
 fn tempo() -> F64 {

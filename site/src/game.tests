@@ -251,6 +251,47 @@ test "a reload returns each tab to what it was playing" {
   expect standing(first) == "hole 1, par 3: 0, E" and standing(second) == "practice"
 }
 
+test "trying a shot again gives back no stroke and no free pebble, and can't reopen a hole" {
+  set_time_limit(2m)
+  tab = open_round()
+  expect miss(tab, sinker) == "Sank after 4 skips"
+  for _ in 0..2 {
+    tab.press("p")
+    wait(800ms)
+  }
+
+  saved = tab.stored(:local, "rounds")
+  tab.click("Try again")
+  expect tab.is_visible("Your strokes still count.") and tab.stored(:local, "rounds") == saved
+  expect standing(tab) == "hole 1, par 3: 2, E" and prices(tab) == ["+2 strokes", "+1 stroke"]
+
+  hit(tab, ace)
+  expect result(tab)[..2] == ["Par", "You scored 3, from 2 swings, 1 for pebbles and 0 putts."]
+  before = (result(tab), skip_count(tab), tab.stored(:local, "rounds"))
+  tab.press("t")
+  expect (result(tab), skip_count(tab), tab.stored(:local, "rounds")) == before
+  expect tab.is_visible("Replay") and not tab.is_visible("Try again")
+}
+
+test "the water stops waiting when either tab ends the hole" {
+  set_time_limit(2m)
+  first = open_round()
+  second = open_game()
+  first.press("p")
+  expect miss(first, sinker).starts_with("Sank")
+  first.press("t")
+  expect first.is_visible("Let it run") and standing(second) == "hole 1, par 3: 1, E"
+  (if each(true, false) { first } else { second }).click(pick_up_button)
+  expect result(first)[0] == "Picked up" and not first.is_visible("Let it run")
+
+  // A new round leaves the first tab's pond as practice, where the pebble is seen to have landed.
+  wait(1s)
+  second.click("Holes")
+  second.click("Play a round")
+  second.click("Discard it")
+  expect standing(first) == "practice" and first.is_enabled("Throw pebble")
+}
+
 test "strokes still count when the browser can't save them" {
   set_time_limit(2m)
   tab = open_round()

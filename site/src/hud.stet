@@ -76,7 +76,10 @@ pub view Report() {
 
 view Waiting() {
   <div class="waiting glass">
-    <h3>"The water is waiting"</h3>
+    <div>
+      <h3>"The water is waiting"</h3>
+      if game.round is not none { <p>"Your strokes still count."</p> }
+    </div>
     <button on.click={game.let_run()}><Icon name={icons.play}/>"Let it run"</button>
   </div>
 }
