@@ -15,6 +15,12 @@ const reactions = [0, 25, 50, 75, 100]
 // The warning comes half a second early, which leaves time to take hold of the club.
 pub fn call(play: Play, launch: Launch) -> Call {
   if play.is_ball_out() { return :wait }
+
+  // While the water waits, a swing can't be late, and no better moment is on its way.
+  if play.is_waiting {
+    return if play.would_make(launch) { :now } else { :wait }
+  }
+
   if reactions.all(delay => play.would_make(launch, delay: delay)) { return :now }
   if [250, 500].any(delay => play.would_make(launch, delay: delay)) { :ready } else { :wait }
 }

@@ -49,3 +49,20 @@ test "99 in 100 swings that answer any call finish the hole" {
 
   expect swings >= 50 and misses * 100 <= swings
 }
+
+test "while the water waits, the caddie calls just the swings that finish the hole" {
+  var play = advised(3, 0), calls = List<Call>()
+  launch = play.hole.tip.launch
+  for _ in 0..100 {
+    play.advance(25)
+    play.swing(launch)
+    play.advance(20_000)
+    is_made = play.outcome() is some(:made(_))
+    play.take_back()
+    calls.push(call(play, launch))
+    expect calls.last() == if is_made { Call.now } else { Call.wait }
+    play.let_run()
+  }
+
+  expect calls.has(:now) and calls.has(:wait)
+}

@@ -212,6 +212,22 @@ test "a T that's held counts once, and one in the replay does nothing" {
   expect not is_waiting(tab)
 }
 
+test "the caddie and the pebble's target stay as they are now" {
+  set_time_limit(2m)
+  tab = open_hole(3)
+  _ = miss_on_a_wave(tab)
+  tab.click("Caddie")
+  tab.press("a")
+  tab.click("Try again")
+  expect tab.attribute("Caddie", "aria-pressed") == "true" and settings(tab)[0] == "6.0° left"
+
+  // The middle of the target is a pale stone.
+  expect colors_at(tab, [Point { x: 6.5, y: 1.0 }]).sum(it => it.r + it.g + it.b) == 230 + 224 + 210
+  expect tab.texts(css(".call span")) == ["Now!"]
+  tab.type("Aim", "{bad.aim}")
+  expect tab.texts(css(".call span")) == ["Not yet"]
+}
+
 test "a shot that's taken back keeps its stars" {
   set_time_limit(2m)
   tab = open_hole(1)
