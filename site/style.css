@@ -118,19 +118,29 @@ button:not(.gold, .link, .glass):hover { background: #25525b }
 .gauge dd { margin: 0; font-size: 0.9rem; font-weight: 700; line-height: 1.2 }
 .gauge .bad dd { color: var(--coral) }
 
-.result { display: flex; align-items: center; justify-content: space-between; gap: 1rem; padding: 0.75rem 1rem; animation: rise 0.25s }
+.result, .waiting { display: flex; align-items: center; justify-content: space-between; gap: 1rem; padding: 0.75rem 1rem; animation: rise 0.25s }
 .result h3 { margin: 0; color: var(--coral); font-size: 1.2rem }
 .result.made h3 { color: var(--gold) }
+.waiting h3 { margin: 0; color: var(--mint); font-size: 1.2rem }
 .result p, .waiting p { margin: 0.1rem 0 0; color: #dcebe8; font-size: 0.875rem; line-height: 1.35 }
 
 .result.brief { padding: 0; background: none; box-shadow: none }
 .result.brief > :first-child { display: none }
 .result .stars { font-size: 1.6rem }
 .result .last-shot .stars { margin-right: 0.3rem; font-size: 1.1em }
-.choices { display: flex; flex: none; flex-direction: column; gap: 0.4rem }
+.choices { display: grid; flex: none; gap: 0.4rem }
 
-.waiting { display: flex; align-items: center; justify-content: space-between; gap: 1rem; padding: 0.75rem 1rem }
-.waiting h3 { margin: 0; color: var(--mint); font-size: 1.2rem }
+/* A finishing shot has three buttons, which would cover too much of the pond in a column. */
+.made:not(.scored) .gold { grid-column: span 2 }
+
+@media (max-width: 40rem), (max-height: 30rem) {
+  .made:not(.scored) { flex-direction: column; align-items: stretch; gap: 0.2rem }
+  .made:not(.scored, .brief) > :first-child { display: grid; grid-template-columns: auto 1fr; align-items: center; column-gap: 0.3rem }
+  .made:not(.scored) h3 { grid-area: 1 / 1 / 2 / 3 }
+  .made:not(.scored) .choices { display: flex; flex-wrap: wrap }
+  .made:not(.scored) button { flex: auto; padding-inline: 0.35rem; font-size: 0.75rem }
+  .made:not(.scored) svg { display: none }
+}
 
 @keyframes pop { from { scale: 1.9 } }
 @keyframes rise { from { opacity: 0; translate: 0 0.6rem } }
@@ -220,6 +230,10 @@ dialog h2 { margin: 0; font-size: 1.5rem }
 @media (max-width: 62rem) {
   .sliders { grid-template-columns: repeat(2, minmax(0, 1fr)); row-gap: 0 }
   .corner { flex-direction: column-reverse; align-items: end }
+  .result, .waiting { padding: 0.5rem 0.75rem }
+  .result .stars { font-size: 1.2rem }
+  .report button { height: 1.9rem; min-height: 0; padding-inline: 0.6rem; font-size: 0.8rem }
+  .choices { gap: 0.25rem }
 }
 
 @media (max-width: 40rem) {
@@ -235,9 +249,12 @@ dialog h2 { margin: 0; font-size: 1.5rem }
   .shelf:has(.result:not(.brief)) .gauge, .gauge canvas { display: none }
   .gauge { min-width: 10.5rem }
   .report { flex: 1 }
-  .result { padding: 0.5rem 0.75rem }
   .result h3 { font-size: 1.05rem }
   .result p { font-size: 0.8rem }
+  .waiting { flex-wrap: wrap; gap: 0.3rem; padding: 0.4rem 0.5rem }
+  .waiting h3 { font-size: 0.85rem }
+  .waiting p { font-size: 0.72rem }
+  .waiting button { flex: 1 }
 
   .controls { flex-direction: column; align-items: stretch; gap: 0.4rem; padding: 0.6rem 0.8rem 0.8rem }
   .sliders { column-gap: 1.1rem }
@@ -255,6 +272,8 @@ dialog h2 { margin: 0; font-size: 1.5rem }
   .skips { padding-inline: 0.4rem }
   .menu .icon { width: 2.2rem }
   .actions .swing small { white-space: normal }
+  .waiting { padding-inline: 0.3rem }
+  .waiting h3 { font-size: 0.78rem }
   .mark { margin: 0 }
   .scorecard table :is(td, th) { padding-inline: 0.1rem }
 }
@@ -275,9 +294,10 @@ dialog h2 { margin: 0; font-size: 1.5rem }
   .shelf { inset: auto 0.4rem 0.4rem; flex-direction: column; gap: 0.3rem }
   .report { max-width: 38vw }
   .report:has(.scored) { max-width: 52vw }
-  .result { gap: 0.5rem; padding: 0.35rem 0.6rem }
+  .result, .waiting { gap: 0.5rem; padding: 0.35rem 0.6rem }
   .result h3, .result .stars { font-size: 0.95rem }
-  .result p { font-size: 0.72rem }
+  .waiting h3 { font-size: 0.85rem }
+  .result p, .waiting p { font-size: 0.72rem }
 
   .controls { gap: 1rem; padding: 0.3rem 0.8rem }
   .slider { gap: 0 }
@@ -292,5 +312,5 @@ dialog h2 { margin: 0; font-size: 1.5rem }
 }
 
 @media (prefers-reduced-motion: reduce) {
-  .pips .lit, .result { animation: none }
+  .pips .lit, .result, .waiting { animation: none }
 }

@@ -262,7 +262,7 @@ test "trying a shot again gives back no stroke and no free pebble, and can't reo
 
   saved = tab.stored(:local, "rounds")
   tab.click("Try again")
-  expect tab.is_visible("Your strokes still count.") and tab.stored(:local, "rounds") == saved
+  expect tab.is_visible("Strokes still count.") and tab.stored(:local, "rounds") == saved
   expect standing(tab) == "hole 1, par 3: 2, E" and prices(tab) == ["+2 strokes", "+1 stroke"]
 
   hit(tab, ace)

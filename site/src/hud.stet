@@ -78,7 +78,7 @@ view Waiting() {
   <div class="waiting glass">
     <div>
       <h3>"The water is waiting"</h3>
-      if game.round is not none { <p>"Your strokes still count."</p> }
+      if game.round is not none { <p>"Strokes still count."</p> }
     </div>
     <button on.click={game.let_run()}><Icon name={icons.play}/>"Let it run"</button>
   </div>

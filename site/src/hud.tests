@@ -1,4 +1,4 @@
-import test_tabs { BoundingBox, BrowserTab, css, wait }
+import test_tabs { BoundingBox, BrowserTab, becomes_true, css, wait }
 import ./aiming
 import ./course { HoleNumber, hole }
 import ./draw/camera { Camera }
@@ -14,10 +14,14 @@ const screens = [
 ]
 
 // Where the gold ring and the pebble's target start, with room for the target's label.
-fn starting_places(tab: BrowserTab, number: HoleNumber) -> List<BoundingBox> {
+fn starting_places(
+  tab: BrowserTab,
+  number: HoleNumber,
+  launch: Launch = Launch {},
+) -> List<BoundingBox> {
   pond = tab.bounding_box(css("#pond"))
   camera = Camera.framing(hole(number).layout, pond.width, pond.height)
-  var marks: List<(vector.Spot, F64)> = [(aiming.landing(Launch {}), 0.0)]
+  var marks: List<(vector.Spot, F64)> = [(aiming.landing(launch), 0.0)]
   if hole(number).has_pebbles { marks.push((hole(number).tip.pebble, 16.0)) }
   marks.map(((spot, label)) => {
     pixel = camera.project_flat(spot)
@@ -52,7 +56,7 @@ test "the longest report is clear of the ring and the pebble's target, on every 
   expect_clear_on_any_screen(tab, number)
 }
 
-test "a report with stars and two buttons is clear of them too" {
+test "a report with stars and three buttons is clear of them too" {
   set_time_limit(120s)
   number: HoleNumber = each(1, 2)
   tab = open_hole(number)
@@ -78,17 +82,18 @@ fn flag_box(tab: BrowserTab, number: HoleNumber) -> BoundingBox {
 const small_phones = [(360, 700), (375, 667), (320, 640)]
 
 // Says what's covered or off the screen, at each size.
-fn faults(tab: BrowserTab, number: HoleNumber) -> List<Text> {
+fn faults(tab: BrowserTab, number: HoleNumber, launch: Launch = Launch {}) -> List<Text> {
   var found = List<Text>()
   for (width, height) in screens[..] + small_phones[..] {
     tab.resize(width, height)
     flag = flag_box(tab, number)
 
     // Once a hole has ended, there's nothing to aim, and no marker is drawn.
-    places = if tab.is_enabled("Swing") { starting_places(tab, number) } else { [] }
+    places = if tab.is_enabled("Swing") { starting_places(tab, number, launch: launch) } else { [] }
     standing = tab.bounding_box(css(".standing, .hole button"))
     for name in [
-      ".hole", ".skips", ".menu button", ".call span", ".result", ".gauge", ".actions button",
+      ".hole", ".skips", ".menu button", ".call span", ".result", ".waiting", ".gauge",
+      ".actions button",
     ] {
       if not tab.is_visible(css(name)) { continue }
       for box in tab.bounding_boxes(css(name)) {
@@ -96,7 +101,7 @@ fn faults(tab: BrowserTab, number: HoleNumber) -> List<Text> {
         if box.overlaps(flag) { found.push("{what} covers the flag") }
         if places.any(place => box.overlaps(place)) { found.push("{what} covers a marker") }
         if name != ".hole" and box.overlaps(standing) { found.push("{what} covers the score") }
-        if box.x + box.width > F64(width) or box.y + box.height > F64(height) {
+        if box.x < 0.0 or box.x + box.width > F64(width) or box.y + box.height > F64(height) {
           found.push("{what} is cut off")
         }
       }
@@ -127,6 +132,10 @@ test "in a round, nothing covers the flag, the ring, the pebble's target or the 
   expect faults(tab, number) == []
   tab.press("c")
   expect faults(tab, number) == []
+  tab.press("t")
+  expect tab.is_visible("Let it run") and faults(tab, number) == []
+  tab.press("space")
+  _ = result(tab)
   for _ in 0..2 {
     tab.press("p")
     wait(800ms)
@@ -147,4 +156,41 @@ test "the first screen offers a round, or to resume one, and covers nothing" {
   tab.click("Holes")
   tab.click("{number}. {hole(number).name}")
   expect tab.is_visible("Resume round") and faults(tab, number) == []
+}
+
+test "a finishing shot's three buttons cover nothing, before or after the report shrinks" {
+  set_time_limit(10m)
+  number: HoleNumber = each(1..10)
+  tab = open_hole(number)
+  tab.set_reduced_motion(true)
+  tab.click("Caddie")
+  if number is 3 | 5 | 7 | 9 { tab.press("p") }
+  if number == 6 { tab.click("Swing") }
+  tab.set_frame_rate(10)
+  expect becomes_true(10s, () => tab.is_visible("Now!"))
+  tab.click("Swing")
+  tab.set_frame_rate(5)
+  expect result(tab)[0].ends_with("skips!") and tab.count(css(".choices button")) == 3
+  expect faults(tab, number) == []
+  tab.press("up")
+  expect faults(tab, number) == []
+}
+
+test "Try again, Replay and Let it run can be pressed on a phone, and leave the shot in sight" {
+  set_time_limit(3m)
+  (width, height) = each((1280, 800), (390, 800), (780, 360))
+  launch = Launch { aim: 60, loft: 10, speed: 150, spin: 5000 }
+  tab = open_hole(3)
+  tab.set_reduced_motion(true)
+  tab.press("p")
+  wait(1800ms)
+  hit(tab, launch)
+  expect result(tab)[0] == "Hit the log" and faults(tab, 3, launch: launch) == []
+
+  tab.resize(width, height)
+  for button in ["Replay", "Close", "Try again"] { tab.click(button) }
+  expect tab.is_visible(css(".gauge")) and faults(tab, 3, launch: launch) == []
+  tab.resize(width, height)
+  tab.click("Let it run")
+  expect not tab.is_visible("The water is waiting")
 }
