@@ -29,6 +29,10 @@ pub view Help() {
           "Hold Swing, or Space, to slow the water. Watch the dotted line, and let go to hit."
         </li>
         <li>
+          <b>"Try again. "</b>
+          "It takes your last shot back to the moment of its swing, and the water waits while you aim. Swing to ride the same wave. Let it run, or a pebble, starts the water without a swing."
+        </li>
+        <li>
           <b>"Space and Enter. "</b>
           "Outside a dialog Space always swings, and Enter presses the focused button."
         </li>
@@ -48,6 +52,10 @@ pub view Help() {
       <li>
         <b>"Strokes. "</b>
         "A swing costs one. Each ball comes with one free pebble, and more cost one each. The caddie costs two, once a hole."
+      </li>
+      <li>
+        <b>"Trying again. "</b>
+        "It brings back the wave, but no stroke or free pebble. A hole that has ended can't be tried again."
       </li>
       <li>
         <b>"Putts are added. "</b>

@@ -237,3 +237,11 @@ test "a shot that's taken back keeps its stars" {
   tab.click("Holes")
   expect tab.count(css("tr:nth-child(1) .lit")) == 3
 }
+
+test "the help explains it, and lists its key" {
+  tab = open_hole(1)
+  tab.press("?")
+  expect tab.has_text(css("dialog"), "takes your last shot back to the moment of its swing")
+  expect tab.has_text(css("dialog"), "no stroke or free pebble")
+  expect tab.is_visible("Try again, or let it run")
+}
