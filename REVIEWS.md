@@ -33,3 +33,38 @@ Three small bugs. None changes a score or loses data. A launch is aim, loft, spe
 - **With full storage, an ended hole reopens on a reload.** A hole in one came back as an open hole with 1 stroke, and its stars were gone. The page did say that it couldn't save.
 - **One damaged figure in the saved round also takes the best round,** with no word to the player. I had to edit the storage by hand to see it.
 - **Piled-up waves held a ball on the water for up to 148 ms** after a contact, against the usual 20. It passed 20 in 16 of 200,000 shots that followed 2 to 12 pebbles.
+
+## 2027-01-09, a second look, at 6094a44
+
+Three more bugs, all in what the page shows. None changes a score or loses data. The code is as it was for the review above, so its bugs stand, and I didn't try them again.
+
+### What I tried
+
+- **The built page in Chromium, with emulated touch.** Holes 1, 3, 6 and 9, in practice and in a round, at 21 sizes, many of them what a phone has left beside its browser's bars. The replay and the help as they first open. Turning the phone while the water waits and while a ball is out, a restart of the browser's graphics process, and Back to a round that another tab had changed.
+- **Slips of the hand.** A double press on the scorecard's Play a round can't reach Discard it, at ten sizes. A held Enter on Pick up ends only one hole. I also tried Caps Lock, modifier keys, other keyboard layouts and two mouse buttons at once.
+- **A long sitting.** 181 holes in a row, each with a shot, a replay and T, gave no error, and the page's heap leveled off at about 6 MB.
+- **900,000 shots, through a caller that isn't committed,** looking for a report or a replay that misleads. None finished after a red dotted line, none skipped after touching grass, and none lasted 5 s.
+
+### Bugs, worst first
+
+1. **On a phone on its side, the replay opens with its reason and its Close button out of sight.**
+   - Input: at 780x360, choose hole 3, hit 6.0° left, 1.0°, 15.0 m/s, 5,000 rpm, and tap Replay.
+   - Right: it opens at its top, as the help does, on "The ball hit the log" and the reason. SPEC.md has the replay show why the last contact held or sank.
+   - Seen: it opens already scrolled down 235 pixels. The heading, the reason, Close and the strip are all above its top edge, and so are the close-up's speed and limit. It plays on like that until the player thinks to scroll up. The heading, the reason, Close and the strip are also out of sight at 640x360, 667x375, 844x390 and 932x430, which are all of the tests' other sideways phones.
+2. **On a short or narrow phone, buttons and reports cover the flag or the markers.** Both the round's ticket and this one rule that out, "on a phone either way up". README.md promises it only at the sizes that are tested, and none of those is under 360 pixels high, or under 640 when upright.
+   - Input: open the page at 802x293 or 780x280, which is a 360-pixel-high phone on its side less its browser's bars. Or, at 568x320 or 592x336, choose hole 3, swing, and tap Try again.
+   - Right: the flag, the gold ring and the pebble's target are clear.
+   - Seen: at the first two sizes, the Holes button lies over the flag from the start, on all four holes that I tried. At the other two, the report and then the waiting notice lie over the flag and the green, and hole 9's title lies over the pebble's target. At 568x320, the bottom row of buttons also runs off the screen. Upright at 375x553 or 360x560, the report of a first swing on hole 9 covers the gold ring where it starts.
+3. **After the browser restarts its graphics, the course doesn't come back.**
+   - Input: choose hole 3, and end Chromium's GPU process, as a driver's reset would. I used DevTools' `Browser.crashGpuProcess`, and don't know how often players would meet it.
+   - Right: the picture returns once the browser has restored the canvas, as the gauge's does.
+   - Seen: the bank, the tee, the green, the cup and the willows are gone, with only reflections in their place. At two device pixels to the pixel, as on a phone, what's left also shrinks into the top left quarter, mostly under the title, and the rest is blank. It was still so 15 s later, and after choosing the same hole again. Resizing the window brought it back.
+
+### For the owner to decide
+
+- **The caddie's launch is free in a round.** Start a round, choose hole 1 on the scorecard, call the caddie, and press Resume round. The sliders keep the caddie's launch, and one swing scores 3, where calling the caddie in the round would make it 5.
+- **"Get ready…" flickers.** On hole 9, call the caddie and throw the pebble at once. From 2.5 s to 3.5 s it flashed six times, for a frame or two each, before the real warning at 3.7 s. The advice on holes 3 and 4 is to take hold of Swing at those words.
+- **The strip can show a ball going through a log that it went round.** On hole 9, throw a pebble, and at 3.3 s hit 15.0° right, 3.0°, 18.5 m/s, 1,000 rpm. Rocks are drawn faint for that reason, but logs are solid. It happened in about 1 of 400 random shots on that hole.
+- **The replay doesn't tell of a bounce on the bank.** On hole 1, at 2.4 s, hit 5.5° right, 6.0°, 14.0 m/s, 3,500 rpm. The grass takes most of its speed, and it drops back in. The table goes from 7.6 to 2.7 m/s, and the reason says only that it was too slow. That was 4 of the 900,000.
+- **A ball falls through a log too,** as it does through the rock in bug 2 of the review above. On hole 3, throw a pebble, and at 2.3 s hit 3.5° left, 3.5°, 11.5 m/s, 5,000 rpm. The second close-up shows it inside the log.
+- **Two things about keys.** Ctrl, Alt or Meta with Space swings and costs a stroke, though people press those to switch language or open a menu. With a Russian layout, the keys in the places of T and C do nothing.
