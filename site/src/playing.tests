@@ -1,6 +1,7 @@
 // Steps that the page tests share.
-import test_tabs { BrowserTab, becomes_true, css, open_blank_tab }
+import test_tabs { BrowserTab, becomes_true, css, open_blank_tab, wait }
 import ./course { HoleNumber, hole }
+import ./draw/camera { Camera, Pixel }
 import ./launch { Launch }
 
 // A small window and few frames keep the tests quick. Neither changes what a shot does.
@@ -13,8 +14,8 @@ pub fn open_game(has_touch: Bool = false) -> BrowserTab {
   tab
 }
 
-pub fn open_hole(number: HoleNumber) -> BrowserTab {
-  tab = open_game()
+pub fn open_hole(number: HoleNumber, has_touch: Bool = false) -> BrowserTab {
+  tab = open_game(has_touch: has_touch)
   tab.click("Holes")
   tab.click("{number}. {hole(number).name}")
   tab
@@ -69,3 +70,15 @@ pub fn standing(tab: BrowserTab) -> Text {
 }
 
 pub const pick_up_button = css("#pick-up")
+
+pub fn camera_of(tab: BrowserTab, number: HoleNumber) -> Camera {
+  box = tab.bounding_box(css("#pond"))
+  Camera.framing(hole(number).layout, box.width, box.height)
+}
+
+// Whether the next frame has the pebble's target here. Its middle is a pale stone.
+pub fn is_target_at(tab: BrowserTab, pixel: Pixel) -> Bool {
+  wait(200ms)
+  color = tab.color_at(css("#pond"), pixel.x, pixel.y - 0.5)
+  (color.r, color.g, color.b) == (230, 224, 210)
+}

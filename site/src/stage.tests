@@ -2,16 +2,11 @@
 import test_tabs { BrowserTab, TestColor, css, wait }
 import ./course { HoleNumber, hole }
 import ./launch { Launch }
-import ./playing { open_game, set_launch }
+import ./playing { camera_of, open_game, set_launch }
 import ./shot { Shot }
 import ./vector { Point, Spot, heading }
 
 with test_tabs
-
-fn camera_of(tab: BrowserTab, number: HoleNumber) -> Camera {
-  box = tab.bounding_box(css("#pond"))
-  Camera.framing(hole(number).layout, box.width, box.height)
-}
 
 // Opens a hole in a window that's large enough to measure things in.
 fn open_large(number: HoleNumber) -> BrowserTab {

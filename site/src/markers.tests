@@ -1,0 +1,55 @@
+// Dragging the gold ring and the pebble's target.
+import test_tabs { BrowserTab, css, wait }
+import ./aiming
+import ./course { hole }
+import ./draw/camera { Pixel }
+import ./launch { Launch }
+import ./playing { camera_of, is_target_at, open_hole, result, set_launch, settings }
+
+with test_tabs
+
+// On the third hole, this puts the ring beside the target.
+const good = Launch { aim: -60, loft: 10, speed: 150, spin: 5000 }
+const phones = [(390, 800), (780, 360), (320, 640)]
+
+fn set(tab: BrowserTab, launch: Launch) {
+  set_launch(tab, launch.aim, launch.loft, launch.speed, launch.spin)
+}
+
+fn third_hole_at(size: (Int, Int)) -> BrowserTab {
+  tab = open_hole(3, has_touch: true)
+  tab.resize(size.0, size.1)
+  set(tab, good)
+  tab
+}
+
+fn drag(tab: BrowserTab, from: Pixel, to: Pixel) {
+  tab.finger_down(css("#pond"), from.x, from.y)
+  tab.finger_move(css("#pond"), to.x, to.y)
+  tab.finger_up()
+}
+
+test "a drag from the ring's middle aims, and leaves the target beside it" {
+  set_time_limit(2m)
+  tab = third_hole_at(phones[each(0..3)])
+  ring = camera_of(tab, 3).project_flat(aiming.landing(good))
+  drag(tab, ring, Pixel { ..ring, x: ring.x + 40.0 })
+  expect tab.value("Aim").to_int() is some(aim) and aim > good.aim
+  expect is_target_at(tab, camera_of(tab, 3).project_flat(hole(3).tip.pebble))
+
+  set(tab, good)
+  tab.tap("Throw pebble")
+  wait(1800ms)
+  tab.tap("Swing")
+  expect result(tab)[0] == "On the green, with 2 skips!"
+}
+
+test "a drag from the target's middle moves it, and leaves the ring beside it" {
+  set_time_limit(2m)
+  tab = third_hole_at(phones[each(0..3)])
+  target = camera_of(tab, 3).project_flat(hole(3).tip.pebble)
+  moved = Pixel { ..target, x: target.x + 40.0 }
+  drag(tab, target, moved)
+  expect is_target_at(tab, moved)
+  expect settings(tab) == ["6.0° left", "1.0°", "15.0 m/s", "5,000 rpm"]
+}
