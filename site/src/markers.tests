@@ -1,10 +1,12 @@
 // Dragging the gold ring and the pebble's target.
+import random
 import test_tabs { BrowserTab, css, wait }
 import ./aiming
-import ./course { hole }
+import ./course { HoleNumber, hole }
 import ./draw/camera { Pixel }
 import ./launch { Launch }
 import ./playing { camera_of, is_target_at, open_hole, result, set_launch, settings }
+import ./vector { Spot, heading }
 
 with test_tabs
 
@@ -52,4 +54,34 @@ test "a drag from the target's middle moves it, and leaves the ring beside it" {
   drag(tab, target, moved)
   expect is_target_at(tab, moved)
   expect settings(tab) == ["6.0° left", "1.0°", "15.0 m/s", "5,000 rpm"]
+}
+
+fn apart(a: Pixel, b: Pixel) -> F64 { (a.x - b.x).hypot(a.y - b.y) }
+
+test "any drag moves just one marker: the target if it's in reach and nearest, and else the ring" {
+  set_time_limit(3m)
+  (number, width, height): (HoleNumber, Int, Int) =
+    each((3, 390, 800), (1, 780, 360), (7, 1280, 800))
+  tab = open_hole(number, has_touch: true)
+  tab.resize(width, height)
+  (camera, tip) = (camera_of(tab, number), hole(number).tip)
+  (target, end) = (camera.project_flat(tip.pebble), camera.project_flat(Spot { x: 3.5, y: -2.5 }))
+  var rng = random.new(number)
+  for turn in 0..16 {
+    // The caddie puts the target back, and the ring is then put somewhere near it.
+    for _ in 0..2 { tab.press("c") }
+    near = tip.pebble + heading(rng.float() * 360.0) * (rng.float() * 30.0 / target.scale)
+    launch = aiming.aimed_at(Launch {}, near)
+    set(tab, launch)
+    ring = camera.project_flat(aiming.landing(launch))
+
+    // Half of the presses are on a marker's very middle.
+    way = heading(rng.float() * 360.0) * (rng.float() * 40.0)
+    stray = Pixel { ..target, x: target.x + way.x, y: target.y + way.y }
+    press = [ring, target, stray, stray][turn % 4]
+    takes_target = apart(press, target) <= min(28.0, apart(press, ring))
+    drag(tab, press, end)
+    expect is_target_at(tab, end) == takes_target
+    expect tab.value("Aim") == if takes_target { "{launch.aim}" } else { "150" }
+  }
 }
