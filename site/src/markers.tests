@@ -62,7 +62,7 @@ test "any drag moves just one marker: the target if it's in reach and nearest, a
   set_time_limit(3m)
   (number, width, height): (HoleNumber, Int, Int) =
     each((3, 390, 800), (1, 780, 360), (7, 1280, 800))
-  tab = open_hole(number, has_touch: true)
+  tab = open_hole(number)
   tab.resize(width, height)
   (camera, tip) = (camera_of(tab, number), hole(number).tip)
   (target, end) = (camera.project_flat(tip.pebble), camera.project_flat(Spot { x: 3.5, y: -2.5 }))
@@ -80,7 +80,10 @@ test "any drag moves just one marker: the target if it's in reach and nearest, a
     stray = Pixel { ..target, x: target.x + way.x, y: target.y + way.y }
     press = [ring, target, stray, stray][turn % 4]
     takes_target = apart(press, target) <= min(28.0, apart(press, ring))
-    drag(tab, press, end)
+    tab.point_at(css("#pond"), press.x, press.y)
+    tab.pointer_down()
+    tab.point_at(css("#pond"), end.x, end.y)
+    tab.pointer_up()
     expect is_target_at(tab, end) == takes_target
     expect tab.value("Aim") == if takes_target { "{launch.aim}" } else { "150" }
   }

@@ -76,9 +76,12 @@ pub fn camera_of(tab: BrowserTab, number: HoleNumber) -> Camera {
   Camera.framing(hole(number).layout, box.width, box.height)
 }
 
-// Whether the next frame has the pebble's target here. Its middle is a pale stone.
+// Whether the next frame has the pebble's target here. Its middle is a pale stone, 9 pixels wide,
+// part of which the dotted line or the ring may cross.
 pub fn is_target_at(tab: BrowserTab, pixel: Pixel) -> Bool {
   wait(200ms)
-  color = tab.color_at(css("#pond"), pixel.x, pixel.y - 0.5)
-  (color.r, color.g, color.b) == (230, 224, 210)
+  [0.0, -2.5, 2.5].any(aside => {
+    color = tab.color_at(css("#pond"), pixel.x + aside, pixel.y - 0.5)
+    (color.r, color.g, color.b) == (230, 224, 210)
+  })
 }

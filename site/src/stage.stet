@@ -6,8 +6,9 @@ import ./draw/frame { Setup }
 import ./draw/light
 import ./draw/scene { Scene }
 import ./game
+import ./vector { Spot }
 
-// A press this many pixels from the pebble's target takes hold of it.
+// A press this many pixels from the pebble's target can take hold of it.
 const grab_radius = 28.0
 
 // A drag belongs to one pointer, so that a second finger can't take it over.
@@ -17,9 +18,20 @@ fn camera_for(event: PointerEvent) -> Camera {
   Camera.framing(game.play.hole.layout, event.width, event.height)
 }
 
+// Within the target's reach, a press takes the nearer marker. A tie goes to the target, since the
+// ring can be moved from anywhere else.
+fn takes_target(from_target: F64, from_ring: F64) -> Bool {
+  from_target <= grab_radius and from_target <= from_ring
+}
+
+fn pixels_from(event: PointerEvent, marker: Spot) -> F64 {
+  middle = camera_for(event).project_flat(marker)
+  (middle.x - event.x).hypot(middle.y - event.y)
+}
+
 fn is_on_pebble(event: PointerEvent) -> Bool {
-  target = camera_for(event).project_flat(game.pebble_target)
-  game.play.hole.has_pebbles and (target.x - event.x).hypot(target.y - event.y) <= grab_radius
+  game.play.hole.has_pebbles
+    and takes_target(pixels_from(event, game.pebble_target), pixels_from(event, game.landing))
 }
 
 pub view Stage() {

@@ -4,9 +4,14 @@ import ./course { HoleNumber, hole }
 import ./launch { Launch }
 import ./playing { camera_of, open_game, set_launch }
 import ./shot { Shot }
-import ./vector { Point, Spot, heading }
+import ./vector { Point, heading }
 
 with test_tabs
+
+test "the target takes a tie, and nothing beyond its reach" {
+  expect takes_target(0.0, 0.0) and takes_target(28.0, 28.0) and not takes_target(5.0, 4.9)
+  expect not takes_target(28.1, 100.0)
+}
 
 // Opens a hole in a window that's large enough to measure things in.
 fn open_large(number: HoleNumber) -> BrowserTab {
