@@ -1,4 +1,5 @@
 // How the replay and the other panels open.
+import random
 import test_tabs { BrowserTab, css, wait }
 import ./launch { Launch }
 import ./playing { hit, open_hole, result }
@@ -34,4 +35,29 @@ test "on a phone on its side, the replay opens on its reason, and stays there" {
   tab.press("escape")
   tab.tap("Replay")
   expect is_reason_in_sight(tab)
+}
+
+test "every panel opens at its top in any window, and doesn't scroll by itself" {
+  set_time_limit(3m)
+
+  // This shot has eight contacts, which is more than the replay's table can show at once.
+  tab = open_hole(1)
+  tab.set_reduced_motion(true)
+  hit(tab, Launch {})
+  expect result(tab)[0] == "Sank after 7 skips"
+  (opener, seconds) = each(("Replay", 17), ("Holes", 1), ("How to play", 1))
+  var rng = random.new(1)
+  drawn = List.filled_by(5, _ => (568 + rng.below(800), 320 + rng.below(300)))
+  for (width, height) in [(740, 280), (568, 320), (320, 640)] + drawn {
+    tab.resize(width, height)
+    tab.press_in(opener, "enter")
+    parts = tab.bounding_boxes(css("dialog header, dialog table, dialog ul"))
+    expect is_in_sight(tab, css("dialog header"))
+    wait(if height == 280 { 1s * seconds } else { 1s })
+    expect tab.bounding_boxes(css("dialog header, dialog table, dialog ul")) == parts
+
+    // Where it's left must make no difference next time.
+    tab.scroll_by(css("dialog"), 0.0, 1000.0)
+    tab.press("escape")
+  }
 }
