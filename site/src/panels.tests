@@ -25,7 +25,7 @@ test "on a phone on its side, the replay opens on its reason, and stays there" {
   hit(tab, Launch { aim: -60, loft: 10, speed: 150, spin: 5000 })
   expect result(tab)[0] == "Hit the log"
   tab.tap("Replay")
-  expect is_reason_in_sight(tab)
+  expect is_reason_in_sight(tab) and tab.is_focused("Pause")
   wait(5s)
   expect tab.is_visible("Play") and is_reason_in_sight(tab)
 
@@ -59,5 +59,6 @@ test "every panel opens at its top in any window, and doesn't scroll by itself" 
     // Where it's left must make no difference next time.
     tab.scroll_by(css("dialog"), 0.0, 1000.0)
     tab.press("escape")
+    expect tab.is_focused(opener)
   }
 }

@@ -74,10 +74,11 @@ pub view Replay(shot: Shot) {
       ></canvas>
     </div>
     <div class="transport">
+      // With `autofocus`, a short screen would scroll down to this, and away from the reason.
       <button
         class="icon"
         aria-label={if @is_playing { "Pause" } else { "Play" }}
-        autofocus
+        on.mount={element.focus(prevent_scroll: true)}
         on.click={@is_playing = not @is_playing}
       >
         <Icon name={if @is_playing { icons.pause } else { icons.play }}/>
