@@ -3,7 +3,7 @@ import ./aiming
 import ./course { HoleNumber, hole }
 import ./draw/camera { Camera }
 import ./launch { Launch }
-import ./playing { hit, open_hole, open_round, pick_up_button, result, set_launch }
+import ./playing { camera_of, hit, open_hole, open_round, pick_up_button, result, set_launch }
 import ./vector
 
 with test_tabs
@@ -15,12 +15,10 @@ const screens = [
 
 // Where the gold ring and the pebble's target start, with room for the target's label.
 fn starting_places(
-  tab: BrowserTab,
+  camera: Camera,
   number: HoleNumber,
   launch: Launch = Launch {},
 ) -> List<BoundingBox> {
-  pond = tab.bounding_box(css("#pond"))
-  camera = Camera.framing(hole(number).layout, pond.width, pond.height)
   var marks: List<(vector.Spot, F64)> = [(aiming.landing(launch), 0.0)]
   if hole(number).has_pebbles { marks.push((hole(number).tip.pebble, 16.0)) }
   marks.map(((spot, label)) => {
@@ -40,7 +38,8 @@ fn expect_clear_on_any_screen(tab: BrowserTab, number: HoleNumber) {
   covered = screens.filter(((width, height)) => {
     tab.resize(width, height)
     panels = tab.bounding_boxes(css(".result, .gauge"))
-    starting_places(tab, number).any(place => panels.any(panel => panel.overlaps(place)))
+    starting_places(camera_of(tab, number), number)
+      .any(place => panels.any(panel => panel.overlaps(place)))
   })
 
   expect covered == []
@@ -66,50 +65,56 @@ test "a report with stars and three buttons is clear of them too" {
   expect_clear_on_any_screen(tab, number)
 }
 
-// The pole is 2 m tall, and its flag flies 0.85 m to the right.
-fn flag_box(tab: BrowserTab, number: HoleNumber) -> BoundingBox {
-  pond = tab.bounding_box(css("#pond"))
-  layout = hole(number).layout
-  cup = Camera.framing(layout, pond.width, pond.height).project_flat(layout.cup)
+// The pole is 2 m tall, and its flag flies 0.85 m to the right. The cup is round its foot.
+fn flag_box(camera: Camera, number: HoleNumber) -> BoundingBox {
+  cup = camera.project_flat(hole(number).layout.cup)
   BoundingBox {
-    x: cup.x,
+    x: cup.x - 0.2 * cup.scale,
     y: cup.y - 2.0 * cup.scale,
-    width: 0.85 * cup.scale,
-    height: 2.0 * cup.scale,
+    width: 1.05 * cup.scale,
+    height: 2.2 * cup.scale,
   }
 }
 
 const small_phones = [(360, 700), (375, 667), (320, 640)]
+const usual_sizes: List<(Int, Int)> = screens[..] + small_phones[..]
 
 // Says what's covered or off the screen, at each size.
-fn faults(tab: BrowserTab, number: HoleNumber, launch: Launch = Launch {}) -> List<Text> {
+fn faults(
+  tab: BrowserTab,
+  number: HoleNumber,
+  launch: Launch = Launch {},
+  sizes: [(Int, Int)] = usual_sizes,
+) -> List<Text> {
+  // Once a hole has ended, there's nothing to aim, and no marker is drawn.
+  has_markers = tab.is_enabled("Swing")
   var found = List<Text>()
-  for (width, height) in screens[..] + small_phones[..] {
+  for (width, height) in sizes {
     tab.resize(width, height)
-    flag = flag_box(tab, number)
+    camera = camera_of(tab, number)
+    places = if has_markers { starting_places(camera, number, launch: launch) } else { [] }
+    covers =
+      tab.bounding_boxes(css(".hole, .skips, .menu button, .call span, .result, .waiting, .gauge"))
+    for box in covers {
+      what = "at {width}x{height}, what's at {box.x.to_fixed(0)}, {box.y.to_fixed(0)}"
+      if box.overlaps(flag_box(camera, number)) { found.push("{what} covers the flag") }
+      if places.any(place => box.overlaps(place)) { found.push("{what} covers a marker") }
+      if covers.count(other => other.overlaps(box)) > 1 { found.push("{what} covers another") }
+      if not fits(box, camera.width, camera.height) { found.push("{what} is cut off") }
+    }
 
-    // Once a hole has ended, there's nothing to aim, and no marker is drawn.
-    places = if tab.is_enabled("Swing") { starting_places(tab, number, launch: launch) } else { [] }
-    standing = tab.bounding_box(css(".standing, .hole button"))
-    for name in [
-      ".hole", ".skips", ".menu button", ".call span", ".result", ".waiting", ".gauge",
-      ".actions button",
-    ] {
-      if not tab.is_visible(css(name)) { continue }
-      for box in tab.bounding_boxes(css(name)) {
-        what = "{name} at {width}x{height}"
-        if box.overlaps(flag) { found.push("{what} covers the flag") }
-        if places.any(place => box.overlaps(place)) { found.push("{what} covers a marker") }
-        if name != ".hole" and box.overlaps(standing) { found.push("{what} covers the score") }
-        if box.x < 0.0 or box.x + box.width > F64(width) or box.y + box.height > F64(height) {
-          found.push("{what} is cut off")
-        }
-      }
+    controls = tab.bounding_boxes(css("button, input, .standing dd"))
+    if not controls.all(box => fits(box, F64(width), F64(height))) {
+      found.push("at {width}x{height}, a control is cut off")
     }
   }
 
   tab.resize(720, 540)
   found
+}
+
+fn fits(box: BoundingBox, width: F64, height: F64) -> Bool {
+  0.0 <= box.x <= width - box.width and 0.0 <= box.y <= height - box.height
 }
 
 fn round_at(number: HoleNumber) -> BrowserTab {
@@ -193,4 +198,25 @@ test "Try again, Replay and Let it run can be pressed on a phone, and leave the 
   tab.resize(width, height)
   tab.click("Let it run")
   expect not tab.is_visible("The water is waiting")
+}
+
+test "on a short screen, all is clear at the start, with a report, after Try again and with the caddie" {
+  set_time_limit(5m)
+  sizes = [(802, 293), (740, 280), (568, 320), (592, 336), (375, 553), (360, 550)]
+  number: HoleNumber = each(1, 3, 6, 9)
+  is_round = each(false, true)
+  tab = if is_round { round_at(number) } else { open_hole(number) }
+  tab.set_reduced_motion(true)
+  expect faults(tab, number, sizes: sizes) == []
+  tab.click("Swing")
+  _ = result(tab)
+  expect faults(tab, number, sizes: sizes) == []
+  tab.click("Try again")
+  expect faults(tab, number, sizes: sizes) == []
+  tab.press("c")
+  expect faults(tab, number, launch: hole(number).tip.launch, sizes: sizes) == []
+  for (width, height) in sizes {
+    tab.resize(width, height)
+    expect tab.texts(css(".standing dd")).size == if is_round { 3 } else { 0 }
+  }
 }
