@@ -1,3 +1,4 @@
+import random
 import test_tabs { BoundingBox, BrowserTab, becomes_true, css, wait }
 import ./aiming
 import ./course { HoleNumber, hole }
@@ -76,8 +77,11 @@ fn flag_box(camera: Camera, number: HoleNumber) -> BoundingBox {
   }
 }
 
-const small_phones = [(360, 700), (375, 667), (320, 640)]
-const usual_sizes: List<(Int, Int)> = screens[..] + small_phones[..]
+// The README promises any window that's at least as wide and high as one of these.
+const smallest = [(568, 320), (740, 280), (360, 550), (320, 640)]
+
+const small_phones = [(360, 700), (375, 667)]
+const usual_sizes: List<(Int, Int)> = screens[..] + small_phones[..] + smallest[..]
 
 // Says what's covered or off the screen, at each size.
 fn faults(
@@ -218,5 +222,29 @@ test "on a short screen, all is clear at the start, with a report, after Try aga
   for (width, height) in sizes {
     tab.resize(width, height)
     expect tab.texts(css(".standing dd")).size == if is_round { 3 } else { 0 }
+  }
+}
+
+// Most of these are only a little larger than the smallest, since that's where room is short.
+fn drawn_windows(seed: Int) -> List<(Int, Int)> {
+  var rng = random.new(seed)
+  List.filled_by(8, i => {
+    (width, height) = smallest[i % 4]
+    (width + rng.below(1 + rng.below(1200)), height + rng.below(1 + rng.below(500)))
+  })
+}
+
+test "nothing is covered or cut off in any window that's large enough" {
+  set_time_limit(10m)
+  number: HoleNumber = each(1..10)
+  tab = if number % 2 == 1 { round_at(number) } else { open_hole(number) }
+  tab.set_reduced_motion(true)
+  hit(tab, Launch { loft: 160, speed: 200, spin: 5000 })
+  expect result(tab)[1].starts_with("That knocked it down.")
+
+  // These call the caddie, shrink the report and take the shot back.
+  for i, key in ["c", "up", "t"] {
+    tab.press(key)
+    expect faults(tab, number, sizes: drawn_windows(number * 3 + i)) == []
   }
 }
