@@ -129,17 +129,18 @@ button:not(.gold, .link, .glass):hover { background: #25525b }
 .result .stars { font-size: 1.6rem }
 .result .last-shot .stars { margin-right: 0.3rem; font-size: 1.1em }
 .choices { display: grid; flex: none; gap: 0.4rem }
+.unfold { display: none; flex: none; width: 1.9rem; min-width: 0; padding: 0 }
 
 /* A finishing shot has three buttons, which would cover too much of the pond in a column. */
 .made:not(.scored) .gold { grid-column: span 2 }
 
-@media (max-width: 40rem), (max-height: 30rem) {
+@media (max-width: 40rem), (height < 33.75rem) {
   .made:not(.scored) { flex-direction: column; align-items: stretch; gap: 0.2rem }
   .made:not(.scored, .brief) > :first-child { display: grid; grid-template-columns: auto 1fr; align-items: center; column-gap: 0.3rem }
   .made:not(.scored) h3 { grid-area: 1 / 1 / 2 / 3 }
   .made:not(.scored) .choices { display: flex; flex-wrap: wrap }
-  .made:not(.scored) button { flex: auto; padding-inline: 0.35rem; font-size: 0.75rem }
-  .made:not(.scored) svg { display: none }
+  .made:not(.scored) .choices button { flex: auto; padding-inline: 0.35rem; font-size: 0.75rem }
+  .made:not(.scored) .choices svg { display: none }
 }
 
 @keyframes pop { from { scale: 1.9 } }
@@ -195,6 +196,11 @@ dialog h2 { margin: 0; font-size: 1.5rem }
 .help h3 { margin: 0.5rem 0; font-size: 1.2rem }
 .help b { color: var(--gold) }
 
+.notes { width: 34rem }
+.notes :is(h3, p) { margin: 0 }
+.notes > :not(header) { margin-top: 0.5rem }
+.notes :is(h3, b) { color: var(--gold) }
+
 .scorecard { width: 42rem; max-width: calc(100vw - 1rem) }
 .rounds { display: flex; flex-wrap: wrap; align-items: center; justify-content: space-between; gap: 0.6rem 1.5rem }
 .totals { display: flex; gap: 1.4rem; margin: 0 }
@@ -217,7 +223,21 @@ dialog h2 { margin: 0; font-size: 1.5rem }
   .actions:has(#pick-up) button:not(.swing) { min-width: 4rem; font-size: 0.8rem }
 }
 
-@media (max-width: 40rem), (max-height: 30rem) {
+/* Three buttons need the same squeeze beside narrow sliders, and on the narrowest phones. */
+@media (40rem < width <= 45rem), (max-width: 45rem) and (height < 33.75rem), (width < 22.5rem) {
+  .controls { column-gap: 0.8rem }
+  .controls .sliders { column-gap: 1rem }
+  .actions { gap: 0.3rem }
+  .actions button { padding-inline: 0.3rem }
+  .actions .swing { width: 6.2rem; min-width: 0 }
+  .actions button:not(.swing) { min-width: 4rem; font-size: 0.8rem }
+}
+
+@media (max-width: 45rem) and (height < 33.75rem) {
+  .pips { display: none }
+}
+
+@media (max-width: 40rem), (height < 33.75rem) {
   .hole { column-gap: 0.4rem }
   .hole button { height: 1.9rem; min-height: 0; padding-inline: 0.6rem; font-size: 0.8rem }
   .standing { gap: 0.5rem }
@@ -230,6 +250,9 @@ dialog h2 { margin: 0; font-size: 1.5rem }
 @media (max-width: 62rem) {
   .sliders { grid-template-columns: repeat(2, minmax(0, 1fr)); row-gap: 0 }
   .corner { flex-direction: column-reverse; align-items: end }
+}
+
+@media (max-width: 62rem), (height < 44rem) {
   .result, .waiting { padding: 0.5rem 0.75rem }
   .result .stars { font-size: 1.2rem }
   .report button { height: 1.9rem; min-height: 0; padding-inline: 0.6rem; font-size: 0.8rem }
@@ -278,17 +301,35 @@ dialog h2 { margin: 0; font-size: 1.5rem }
   .scorecard table :is(td, th) { padding-inline: 0.1rem }
 }
 
+/* The lesson takes a third line here, which mustn't reach the flag. */
+
+@media (width < 22.5rem) {
+  .hole h2 { font-size: 0.95rem }
+  .menu button, .skips { height: 2.2rem; min-height: 0 }
+}
+
+/* A low window gives the pond more of its height, and keeps the skip count above the flag. */
+
+@media (height < 40rem) {
+  .controls { padding-block: 0.3rem }
+  .slider { gap: 0 }
+  .menu button, .skips { height: 2rem; min-height: 0 }
+  .pips:has(:nth-child(4)) { zoom: 0.6 }
+  .hole h2 { margin: 0; font-size: 1.15rem }
+  .result h3 { font-size: 1.05rem }
+  .result p { font-size: 0.8rem }
+}
+
 /* A phone on its side has little height to spare. */
 
-@media (max-height: 30rem) {
+@media (max-height: 30rem), (min-width: 34rem) and (height < 33.75rem) {
   .game { grid-template-rows: minmax(10rem, 1fr) auto }
   .hud { padding: 0.4rem }
   .hole { max-width: 20rem; padding: 0.3rem 0.7rem }
   .hole h1, .gauge canvas { display: none }
-  .hole h2 { margin: 0; font-size: 1rem }
+  .hole h2 { font-size: 1rem }
   .hole p { font-size: 0.72rem }
   .corner { flex-direction: row }
-  .menu button, .skips { height: 2rem; min-height: 0 }
 
   /* The report keeps to the right, since the ring and the pebble's target start on the left. */
   .shelf { inset: auto 0.4rem 0.4rem; flex-direction: column; gap: 0.3rem }
@@ -299,16 +340,45 @@ dialog h2 { margin: 0; font-size: 1.5rem }
   .waiting h3 { font-size: 0.85rem }
   .result p, .waiting p { font-size: 0.72rem }
 
-  .controls { gap: 1rem; padding: 0.3rem 0.8rem }
-  .slider { gap: 0 }
+  .controls { gap: 1rem; padding-inline: 0.8rem }
 }
 
 /* Stacking would leave the smallest of those too little pond for both a report and the flag. */
 
-@media (max-height: 30rem) and (min-width: 38rem) {
+@media (min-width: 34rem) and (height < 33.75rem) {
   .hud { flex-direction: row; align-items: start }
   .controls { flex-direction: row; align-items: center }
   .swing { flex: none }
+}
+
+/* Where room is shorter still, a sentence folds away behind a button that opens the notes. */
+
+@media (height < 22.5rem), (max-width: 44rem) and (height < 40rem) {
+  .shelf .report .result { flex-flow: row wrap; align-items: center; gap: 0.25rem }
+  .shelf .report .result:not(.brief) { padding: 0.2rem 0.4rem }
+  .shelf .report .result:not(.brief) > :first-child { display: flex; flex: 1 1 6rem; align-items: center; gap: 0.3rem }
+  .shelf .report .made:not(.brief, .scored) > :first-child { flex-basis: 9.5rem }
+  .result p, .waiting svg, .shelf:has(.result:not(.brief)) .gauge { display: none }
+  .result h3 { font-size: 0.95rem; line-height: 1 }
+  .result:not(.brief) .unfold { display: inline-flex; height: 1.6rem }
+  .choices { display: flex; flex: auto }
+  .choices button { flex: auto }
+  .waiting { flex-wrap: nowrap; gap: 0.3rem; padding: 0.3rem 0.5rem }
+  .waiting h3 { font-size: 0.78rem }
+  .waiting button { flex: none }
+  .gauge { min-width: 8.5rem }
+}
+
+/* On the narrowest phone on its side, the lesson folds away too. */
+
+@media (34rem <= width < 40rem) and (height < 33.75rem) {
+  .hole { grid-template-areas: "name unfold" "round round"; justify-items: start }
+  .hole p { display: none }
+  .hole .unfold { display: inline-flex; grid-area: unfold }
+  .hole :is(.gold, .standing) { grid-area: round }
+  .controls { padding-inline: 0.5rem }
+  .sliders { grid-template-columns: 5fr 6fr }
+  .slider span { font-size: 0.7rem }
 }
 
 @media (prefers-reduced-motion: reduce) {

@@ -24,6 +24,7 @@ view Page() {
       some(:scorecard) => <Scorecard/>
       some(:replay) => if game.play.shot is some(shot) { <Replay shot={shot}/> }
       some(:help) => <Help/>
+      some(:notes) => <hud.Notes/>
       none => {}
     }
     <dialog.ConfirmDialog/>

@@ -14,7 +14,7 @@ import ./sounds
 import ./vector { Spot }
 
 // The pond stands still while a panel covers it, so no wave is missed.
-pub type Panel = scorecard | replay | help
+pub type Panel = scorecard | replay | help | notes
 pub var panel: Panel? = none
 
 live saved_card = storage.slot("card", Card())

@@ -1,10 +1,13 @@
 // What's written over the pond: the hole, the skips so far and how the last shot ended.
 import icons { Icon }
+import widgets/dialog
 import ./course { hole_count }
 import ./game
+import ./outcome { Outcome }
 import ./round { Round }
 import ./score { Score }
 import ./scorecard { StarRow }
+import ./shot { Shot }
 import ./sounds
 import ./words
 
@@ -21,12 +24,37 @@ pub view HoleTitle() {
     } else {
       <button class="gold" on.click={game.start_round()}>"Play a round"</button>
     }
-    if game.has_caddie {
-      <p><b>"Caddie: "</b>{game.play.hole.tip.advice}</p>
-    } else {
-      <p>{game.play.hole.lesson}</p>
-    }
+    if game.has_caddie { <Advice/> } else { <p>{game.play.hole.lesson}</p> }
+    <Unfold label={if game.has_caddie { "Show the caddie's advice" } else { "Show the lesson" }}/>
   </div>
+}
+
+view Advice() {
+  <p><b>"Caddie: "</b>{game.play.hole.tip.advice}</p>
+}
+
+// Where room is short, the style sheet shows this in place of the sentence beside it.
+view Unfold(label: Str) {
+  <button class="unfold icon" aria-label={label} on.click={game.open_panel(:notes)}>
+    <Icon name={icons.info}/>
+  </button>
+}
+
+// All that can be folded away.
+pub view Notes() {
+  <dialog.Dialog class="notes dark" aria-label="Notes" on.close={game.close_panel()}>
+    <header>
+      <h2>"{game.number}. {game.play.hole.name}"</h2>
+      <button on.click={game.close_panel()}>"Close"</button>
+    </header>
+    <p>{game.play.hole.lesson}</p>
+    if game.has_caddie { <Advice/> }
+    if game.has_hole_ended and game.hole_score is some(score) {
+      <ScoreSummary score={score}/>
+    } else if game.play.outcome() is some(ended) and game.play.shot is some(shot) {
+      <ShotSummary shot={shot} ended={ended}/>
+    }
+  </dialog.Dialog>
 }
 
 view Standing(round: Round) {
@@ -63,14 +91,19 @@ pub view Report() {
       <Waiting/>
     } else if @outcome is some(ended) and game.play.shot is some(shot) {
       <div class="result glass" class.made={ended is :made(_)} class.brief={game.is_lining_up}>
-        <div>
-          if ended is :made(stars) { <StarRow count={stars}/> }
-          <h3>{words.headline(shot, ended)}</h3>
-          <p>{words.detail(shot, ended, game.play.hole)}</p>
-        </div>
+        <ShotSummary shot={shot} ended={ended}/>
+        <Unfold label="Show the whole report"/>
         <Choices can_go_on={ended is :made(_)}/>
       </div>
     }
+  </div>
+}
+
+view ShotSummary(shot: Shot, ended: Outcome) {
+  <div>
+    if ended is :made(stars) { <StarRow count={stars}/> }
+    <h3>{words.headline(shot, ended)}</h3>
+    <p>{words.detail(shot, ended, game.play.hole)}</p>
   </div>
 }
 
@@ -87,17 +120,22 @@ view Waiting() {
 // This never shrinks, since there's no next shot to make way for.
 view ScoreReport(score: Score) {
   <div class="result scored glass" class.made={score.end != :picked_up}>
-    <div>
-      <h3>{words.score_name(score)}</h3>
-      <p>{words.score_detail(score)}</p>
-      if game.play.outcome() is some(ended) and game.play.shot is some(shot) {
-        <p class="last-shot">
-          if ended is :made(stars) { <StarRow count={stars}/> }
-          <span>{words.headline(shot, ended)}</span>
-        </p>
-      }
-    </div>
+    <ScoreSummary score={score}/>
+    <Unfold label="Show the whole report"/>
     <Choices can_go_on={true}/>
+  </div>
+}
+
+view ScoreSummary(score: Score) {
+  <div>
+    <h3>{words.score_name(score)}</h3>
+    <p>{words.score_detail(score)}</p>
+    if game.play.outcome() is some(ended) and game.play.shot is some(shot) {
+      <p class="last-shot">
+        if ended is :made(stars) { <StarRow count={stars}/> }
+        <span>{words.headline(shot, ended)}</span>
+      </p>
+    }
   </div>
 }
 

@@ -248,3 +248,48 @@ test "nothing is covered or cut off in any window that's large enough" {
     expect faults(tab, number, sizes: drawn_windows(number * 3 + i)) == []
   }
 }
+
+test "nothing is covered on either side of a size at which the layout changes" {
+  set_time_limit(10m)
+  tab = round_at(9)
+  hit(tab, Launch { loft: 160, speed: 200, spin: 5000 })
+  _ = result(tab)
+  tab.press("c")
+  heights = [320, 359, 360, 539, 540, 639, 640, 703, 704]
+  sizes = [359, 360, 639, 640, 641, 704, 705, 720, 721, 992, 993]
+    .flat_map(width => heights.map(height => (width, height)))
+    .filter(size => smallest.any(least => size.0 >= least.0 and size.1 >= least.1))
+  expect faults(tab, 9, sizes: sizes) == []
+}
+
+// Opens the notes by one of their buttons, and returns their headings and sentences.
+fn notes(tab: BrowserTab, button: Str) -> List<Text> {
+  tab.click(button)
+  lines = tab.texts(css("dialog :is(h2, h3, p)"))
+  tab.click("Close")
+  lines
+}
+
+test "the lesson, the advice and a report's sentence are a press away when they're folded" {
+  set_time_limit(2m)
+  tab = open_round()
+  expect tab.is_visible(hole(1).lesson) and not tab.is_visible("Show the lesson")
+  tab.resize(568, 320)
+  expect not tab.is_visible(hole(1).lesson)
+  lesson: List<Text> = ["1. Still Water", hole(1).lesson]
+  expect notes(tab, "Show the lesson") == lesson
+
+  tab.click("Swing")
+  expect result(tab) == ["Sank after 7 skips"]
+  expect notes(tab, "Show the whole report")
+    == lesson + ["Sank after 7 skips", "It was down to 5.0 m/s, and a skip needs 5.5."]
+
+  tab.press("c")
+  expect notes(tab, "Show the caddie's advice")[2] == "Caddie: {hole(1).tip.advice}"
+  tab.click(pick_up_button)
+  expect notes(tab, "Show the whole report")[3..] == [
+    "Picked up",
+    "You scored 8, the limit, after 1 swing, 2 for the caddie and 0 putts.",
+    "Sank after 7 skips",
+  ]
+}

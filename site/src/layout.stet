@@ -10,6 +10,7 @@ pub const green_radius = 2.8
 pub const collar_width = 0.3
 pub const ring_radius = 1.1
 pub const cup_radius = 0.2
+pub const flag_height = 2.0
 
 // A willow's limb reaches over the pond from the left bank, and its leaves hang down from it.
 pub const bough_height = 3.2

@@ -1,7 +1,7 @@
 // Where things are on the canvas. The camera looks level and its picture is shifted down, as an
 // architect's is. So uprights stay upright, and a reflection is just a thing drawn at minus its
 // height.
-import ../layout { Layout, green_radius }
+import ../layout { Layout, flag_height, green_radius }
 import ../vector { Point, Spot, heading }
 
 // `scale` is the number of pixels in a meter there.
@@ -19,6 +19,9 @@ pub data Camera {
   up: F64 = 1.0,
 }
 
+// The row of buttons at the top of a short screen ends just above this many pixels.
+const menu_bottom = 42.0
+
 // Frames a hole. A wide canvas sees it from the side, and a tall one from behind the tee.
 pub fn Camera.framing(layout: Layout, width: F64, height: F64) -> Camera {
   wideness = ((width / height - 0.7) / 1.2).clamp(0.0, 1.0)
@@ -31,20 +34,28 @@ pub fn Camera.framing(layout: Layout, width: F64, height: F64) -> Camera {
   (left, right) = range_of(seen.map(pixel => pixel.x))
   (top, bottom) = range_of(seen.map(pixel => pixel.y))
 
-  // On a narrow screen, the hole's name and lesson take up the whole top of the picture.
-  room = if width <= 640.0 {
+  // On a narrow screen that's upright, the hole's name and lesson take up the whole top of the
+  // picture.
+  room = if width <= 640.0 and wideness < 1.0 {
     (height - 185.0).clamp(0.5 * height, 0.7 * height)
   } else {
     0.7 * height
   }
 
-  focal_length = min(0.96 * width / (right - left), room / (bottom - top))
+  // However short the canvas is, the flag stays below the menu.
+  flag = unfitted.project(layout.cup.at_height(flag_height)).y
+  below_menu = (0.97 * height - menu_bottom) / (bottom - flag)
+
+  focal_length = min(0.96 * width / (right - left), min(room / (bottom - top), below_menu))
   spare = room - focal_length * (bottom - top)
   Camera {
     ..unfitted,
     focal_length,
     center_x: width / 2.0 - focal_length * (left + right) / 2.0,
-    horizon: 0.97 * height - spare * 0.4 - focal_length * bottom,
+    horizon: max(
+      0.97 * height - spare * 0.4 - focal_length * bottom,
+      menu_bottom - focal_length * flag,
+    ),
   }
 }
 

@@ -1,7 +1,7 @@
 // The solid things that a ball can pass behind: logs, rocks and the flag.
 import browser
 import math { tau }
-import ../layout { Layout, Obstacle, log_radius, log_top }
+import ../layout { Layout, Obstacle, flag_height, log_radius, log_top }
 import ../vector { Point, Spot }
 import ./brush { Pen }
 import ./camera { Camera, Pixel }
@@ -96,15 +96,18 @@ fn dome_corner(tier: Int, side: Int, seed: F64) -> Point {
 pub fn draw_flag(pen: Pen, camera: Camera, cup: Spot, seconds: F64) {
   plants.stand_at(pen, camera, cup)
   pen.fill_style = "#fdfbf0"
-  pen.fill_rect(-0.03, 0.0, 0.06, 2.0)
+  pen.fill_rect(-0.03, 0.0, 0.06, flag_height)
   edge = List.filled_by(9, i => {
     along = F64(i) / 8.0
     Spot { x: along * 0.85, y: 0.07 * along * (along * tau - seconds * 5.0).sin() }
   })
 
   pen.begin_path()
-  for point in edge { pen.line_to(point.x, 2.0 + point.y - point.x * 0.3) }
-  for point in reverse edge { pen.line_to(point.x, 1.45 + point.y + point.x * 0.3) }
+  for point in edge { pen.line_to(point.x, flag_height + point.y - point.x * 0.3) }
+  for point in reverse edge {
+    pen.line_to(point.x, flag_height - 0.55 + point.y + point.x * 0.3)
+  }
+
   pen.fill_style = "#f2503c"
   pen.fill()
   pen.restore()
