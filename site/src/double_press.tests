@@ -1,19 +1,24 @@
 // Double clicks and double taps on buttons that then go away.
+import random
 import test_tabs { BrowserTab, css, wait }
 import ./course { hole }
 import ./launch { Launch }
 import ./launches { safe_shot }
-import ./playing { camera_of, hit, is_target_at, open_hole, result, settings }
+import ./playing { camera_of, hit, is_target_at, open_game, open_hole, result, settings }
+import ./vector { heading }
 
 with test_tabs
 
 // Presses whatever is at a place in the window.
 fn press_at(tab: BrowserTab, place: (F64, F64), by_touch: Bool) {
+  front = css(["html", "dialog", "dialog.confirm"][tab.count(css("dialog"))])
+  corner = tab.bounding_box(front)
+  (x, y) = (place.0 - corner.x, place.1 - corner.y)
   if by_touch {
-    tab.finger_down(css("html"), place.0, place.1)
+    tab.finger_down(front, x, y)
     tab.finger_up()
   } else {
-    tab.point_at(css("html"), place.0, place.1)
+    tab.point_at(front, x, y)
     tab.pointer_down()
     tab.pointer_up()
   }
@@ -65,4 +70,53 @@ test "a double click on Next hole leaves the launch" {
   tab.double_click("Next hole")
   expect tab.is_visible("2. Pitter-Patter")
   expect settings(tab) == ["5.0° left", "3.0°", "14.5 m/s", "4,000 rpm"]
+}
+
+// This presses every button that goes away or is covered by a panel. The rest are keys, and Pick
+// up.
+const tour: List<Text> = [
+  "Holes", "3. The Log", "space", "Replay", "Close", "Try again", "Let it run", "How to play",
+  "Close", "Play a round", "Pick up", "Show the whole report", "Close", "Next hole", "Holes",
+  "Play a round", "Keep it", "Play a round", "Discard it", "Holes", "9. The Long Way Home",
+  "Resume round",
+]
+
+test "a player who presses each such button twice sees just what one who presses it once sees" {
+  set_time_limit(5m)
+  (width, height, by_touch) =
+    each((700, 560, false), (568, 320, false), (360, 550, true), (740, 280, true))
+  once = open_game(has_touch: by_touch, browser: "once")
+  twice = open_game(has_touch: by_touch, browser: "twice")
+  for tab in [once, twice] {
+    tab.set_reduced_motion(true)
+    tab.resize(width, height)
+  }
+
+  var rng = random.new(width)
+  for step in tour {
+    if step is "space" | "Pick up" {
+      for tab in [once, twice] {
+        if step == "space" { tab.press(step) } else { tab.click(css("#pick-up")) }
+      }
+
+      _ = result(twice)
+      continue
+    }
+
+    // The focus brings a button into sight.
+    button = if step == "Play a round" and once.count(css("dialog")) > 0 {
+      css("dialog button", text: step)
+    } else {
+      step
+    }
+
+    for tab in [once, twice] { tab.focus(button) }
+    (x, y) = middle_of(twice, button)
+    for tab in [once, twice] { press_at(tab, (x, y), by_touch) }
+    wait(Duration.from_ms(rng.below(450)))
+    slip = heading(rng.float() * 360.0) * (rng.float() * 15.0)
+    press_at(twice, (x + slip.x, y + slip.y), by_touch)
+    wait(600ms)
+    expect twice.screen() == once.screen()
+  }
 }

@@ -5,8 +5,8 @@ import ./draw/camera { Camera, Pixel }
 import ./launch { Launch }
 
 // A small window and few frames keep the tests quick. Neither changes what a shot does.
-pub fn open_game(has_touch: Bool = false) -> BrowserTab {
-  tab = open_blank_tab()
+pub fn open_game(has_touch: Bool = false, browser: Str = "tab") -> BrowserTab {
+  tab = open_blank_tab(browser: browser)
   if has_touch { tab.add_touch_screen() }
   tab.resize(720, 540)
   tab.visit("/")
