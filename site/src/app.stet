@@ -1,5 +1,6 @@
 import widgets/dialog
 import ./controls { Controls }
+import ./double_press
 import ./game
 import ./gauge { Gauge }
 import ./help { Help }
@@ -10,7 +11,12 @@ import ./scorecard { Scorecard }
 import ./stage { Stage }
 
 view Page() {
-  <main class="game dark" on.keydown={keys.press(event)} on.keyup={keys.release(event)}>
+  <main
+    class="game dark"
+    on.mount={double_press.ignore_second_halves()}
+    on.keydown={keys.press(event)}
+    on.keyup={keys.release(event)}
+  >
     <div class="stage">
       <Stage/>
       <header class="hud">

@@ -120,3 +120,42 @@ test "a player who presses each such button twice sees just what one who presses
     expect twice.screen() == once.screen()
   }
 }
+
+test "the second half doesn't move a slider that the scorecard was covering" {
+  set_time_limit(2m)
+  by_touch = each(false, true)
+  tab = open_game(has_touch: by_touch)
+  tab.set_reduced_motion(true)
+  tab.resize(568, 320)
+  (launch, (_, y)) = (settings(tab), middle_of(tab, "Aim"))
+  tab.click("Holes")
+  (x, link_y) = middle_of(tab, "3. The Log")
+  tab.scroll_by(css("dialog"), 0.0, link_y - y)
+  wait(1s)
+  for _ in 0..2 { press_at(tab, (x, y), by_touch) }
+  expect tab.texts(css("h2")) == ["3. The Log"] and settings(tab) == launch
+  wait(1s)
+  press_at(tab, (x, y), by_touch)
+  expect settings(tab) != launch
+}
+
+test "a press is its own if it's over half a second later, or over 32 pixels away" {
+  set_time_limit(2m)
+  (gap, slip, is_double) = each((490ms, 31.0, true), (510ms, 0.0, false), (0ms, 34.0, false))
+  tab = open_game()
+  tab.set_reduced_motion(true)
+  (launch, (x, y)) = (settings(tab), middle_of(tab, "Play a round"))
+  press_at(tab, (x, y), false)
+  wait(gap)
+  press_at(tab, (x, y + slip), false)
+  expect (settings(tab) == launch) == is_double
+}
+
+test "a button that stays takes both presses, and a key is never a second half" {
+  tab = open_game()
+  tab.double_click("Caddie")
+  expect tab.attribute("Caddie", "aria-pressed") == "false"
+  tab.double_click("How to play")
+  tab.press_in("Close", "enter")
+  expect tab.count(css("dialog")) == 0
+}
