@@ -1,12 +1,14 @@
 // Rocks and logs are solid, before a knock and after it.
+import random { Rng }
 import test_tabs { css, wait }
 import ./course { HoleNumber, hole }
 import ./launch { Launch }
-import ./layout { Obstacle }
+import ./layout { Layout, Obstacle }
+import ./outcome
 import ./play { Play }
 import ./playing { hit, open_hole, result, skip_count }
 import ./shot { Shot }
-import ./vector { Point, Spot }
+import ./vector { Point, Spot, heading }
 import ./words
 
 // Whether a ball here is in a rock or a log, by their own measurements. Its middle is 0.1 m up, and
@@ -75,4 +77,70 @@ test "a ball that clips a log's top meets the water beside it, in the close-up t
   })
 
   expect is_wood == [true, false, false]
+}
+
+fn any_launch(edit rng: Rng) -> Launch {
+  Launch {
+    aim: rng.below(301) - 150,
+    loft: rng.below(81),
+    speed: 100 + rng.below(101),
+    spin: 1000 + 100 * rng.below(41),
+  }
+}
+
+// `bare` is the same swing with no obstacles.
+fn expect_knocked_fairly(shot: Shot, bare: Shot) {
+  expect_solid(shot)
+  knock = shot.knock else {
+    expect shot.path == bare.path and shot.contacts() == bare.contacts()
+    return
+  }
+
+  until = knock.time - shot.start
+  expect shot.path[..until] == bare.path[..until]
+  expect shot.contacts().filter(contact => contact.is_held())
+    == bare.contacts().filter(contact => contact.time < knock.time)
+  expect shot.ending is not none and outcome.judge(shot, 0) is not :made(_)
+}
+
+test "no ball is ever in one of the course's rocks or logs, and only a knock changes a shot" {
+  set_time_limit(3m)
+  number: HoleNumber = each(3..10)
+  var rng = random.new(number), play = Play(hole(number))
+  for _ in 0..150 {
+    play.throw_pebble(Spot { x: 5.0 + rng.float() * 4.0, y: rng.float() * 4.0 - 2.0 })
+    play.advance(1500 + rng.below(1500))
+    (layout, launch) = (play.hole.layout, any_launch(edit rng))
+    expect_knocked_fairly(
+      Shot.played(layout, play.pond, launch, play.now),
+      Shot.played(Layout { cup: layout.cup }, play.pond, launch, play.now),
+    )
+  }
+}
+
+// A rock or a log that a ball at this place would about touch, with its top, a side or an end.
+fn obstacle_near(ball: Point, edit rng: Rng) -> Obstacle {
+  way = heading(rng.float() * 360.0)
+  if rng.below(2) == 0 {
+    end = ball.y + [0.0, 0.05, 2.0][rng.below(3)] * way.y
+    x = ball.x + way.x * 0.3
+    return if way.y < 0.0 { :log(x, end, end + 4.0) } else { :log(x, end - 4.0, end) }
+  }
+
+  (radius, outward) = (0.8 + rng.float() * 0.8, rng.float() * 0.95)
+  height = max(ball.z, 0.3) / (1.0 - outward * outward).sqrt()
+  :rock(ball.spot() + way * (radius * outward), radius, min(height, 1.6))
+}
+
+test "nor is a ball ever in rocks and logs that are heaped in its way" {
+  set_time_limit(3m)
+  var rng = random.new(each(0..4))
+  (open, pond) = (Layout { cup: Spot { x: 30.0 } }, hole(4).pond())
+  for _ in 0..150 {
+    (launch, time) = (any_launch(edit rng), rng.below(4000))
+    bare = Shot.played(open, pond, launch, time)
+    ball = bare.path[min(350 + rng.below(700), bare.path.size - 1)]
+    obstacles = List.filled_by(1 + rng.below(3), _ => obstacle_near(ball, edit rng))
+    expect_knocked_fairly(Shot.played(Layout { ..open, obstacles }, pond, launch, time), bare)
+  }
 }
