@@ -1,7 +1,7 @@
 // How the ball moves in the air and on grass, a millisecond at a time.
 import ./launch { Launch }
 import ./layout { Layout, cup_radius, tee_height }
-import ./vector { Point, Spot }
+import ./vector { Point, Spot, heading }
 import ./water { Water }
 
 const step = 0.001
@@ -44,6 +44,28 @@ pub fn Ball.ride(edit self, water: Water) {
 pub fn Ball.rebound(edit self) {
   @motion = (@motion.spot() * -0.08).at_height(0.0)
   @spin = 0.0
+}
+
+// A ball that's in a rock or a log goes to the nearest clear place at its height, and heads away
+// from where it was knocked. Its fall isn't slowed, so it can't rest on one, or wedge between two.
+pub fn Ball.slide_clear(edit self, layout: Layout, knocked_at: Spot) {
+  claim layout.solid_at(@place) is none
+  claim identical(@place.z, old @place.z) and identical(@motion.z, old @motion.z)
+
+  solid = layout.solid_at(@place) else return
+  (from, downhill) = (@place.spot(), solid.downhill(@place.spot()))
+
+  // This tries circles that are each 2 mm wider, from straight downhill to 5 degrees more each way.
+  var tries = 0
+  while layout.solid_at(@place) is not none {
+    (circle, turn) = (1 + tries / 72, tries % 72)
+    aside = F64((turn + 1) / 2) * (if turn % 2 == 0 { 5.0 } else { -5.0 })
+    @place = (from + heading(downhill + aside) * (F64(circle) * 0.002)).at_height(@place.z)
+    tries += 1
+  }
+
+  away = heading((@place.spot() - knocked_at).degrees())
+  @motion = (away * @motion.spot().length()).at_height(@motion.z)
 }
 
 // The ball has come down to the grass. It bounces if it fell fast enough, and otherwise it rolls.

@@ -11,25 +11,34 @@ import ./shot { Shot }
 import ./vector { Point, Spot, heading }
 import ./words
 
-// Whether a ball here is in a rock or a log, by their own measurements. Its middle is 0.1 m up, and
-// has to be that far from them, less a few millimeters.
-fn is_inside(obstacle: Obstacle, ball: Point) -> Bool {
-  (middle, reach) = (ball.z + 0.1, 0.095)
+// How far a ball here is into a rock or a log, by their own measurements. Its middle is 0.1 m up.
+fn depth_in(obstacle: Obstacle, ball: Point) -> F64 {
+  middle = ball.z + 0.1
   match obstacle {
-    :bough(..) => false
+    :bough(..) => 0.0
     :log(x, right, left) =>
-      right < ball.y < left and (ball.x - x).hypot(middle - 0.18) < 0.24 + reach
-    :rock(center, radius, height) =>
-      (ball.spot().distance_to(center) / (radius + reach)).hypot(middle / (height + reach)) < 1.0
+      min(min(ball.y - right, left - ball.y), 0.34 - (ball.x - x).hypot(middle - 0.18))
+    :rock(center, radius, height) => {
+      outward = ball.spot().distance_to(center) / (radius + 0.1)
+      (1.0 - outward.hypot(middle / (height + 0.1))) * (min(radius, height) + 0.1)
+    }
   }
 }
 
 fn expect_solid(shot: Shot) {
   for i in 1..shot.path.size {
-    expect not shot.layout.obstacles.any(obstacle => is_inside(obstacle, shot.path[i]))
+    step = shot.path[i] - shot.path[i - 1]
+    for obstacle in shot.layout.obstacles {
+      // A ball that lands is lifted a few millimeters to the surface, perhaps under a log's curve.
+      expect depth_in(obstacle, shot.path[i]) < 0.005
 
-    // Nor does it hop from one side to the other.
-    expect (shot.path[i] - shot.path[i - 1]).length() < 0.15
+      // Nor does it hop through one. It may shave one by what a fast ball covers in a millisecond.
+      if step.length() > 0.02 {
+        for tenth in 1..10 {
+          expect depth_in(obstacle, shot.path[i] - step * (F64(tenth) / 10.0)) < 0.02
+        }
+      }
+    }
   }
 }
 
@@ -140,7 +149,9 @@ test "nor is a ball ever in rocks and logs that are heaped in its way" {
     (launch, time) = (any_launch(edit rng), rng.below(4000))
     bare = Shot.played(open, pond, launch, time)
     ball = bare.path[min(350 + rng.below(700), bare.path.size - 1)]
-    obstacles = List.filled_by(1 + rng.below(3), _ => obstacle_near(ball, edit rng))
+
+    // Three could shut in a hollow with no way down, and no hole has three that meet.
+    obstacles = List.filled_by(1 + rng.below(2), _ => obstacle_near(ball, edit rng))
     expect_knocked_fairly(Shot.played(Layout { ..open, obstacles }, pond, launch, time), bare)
   }
 }

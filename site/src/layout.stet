@@ -61,6 +61,41 @@ pub fn Layout.obstacle_at(self, ball: Point) -> Obstacle? {
   @obstacles.first_where(obstacle => obstacle.touches(ball))
 }
 
+// How high a ball at this place has to be to clear a rock or a log. It's none if the ball is beside
+// it. Unlike `touches`, this leaves a ball no room under a log's curve, or against its ends.
+fn Obstacle.top(self, spot: Spot) -> F64? {
+  match self {
+    :bough(..) => none
+    :log(x, right, left) => {
+      if not (right - ball_radius <= spot.y <= left + ball_radius) { return none }
+      reach = log_radius + ball_radius
+      log_top - reach + reach * (try arch((spot.x - x) / reach))
+    }
+    :rock(center, radius, height) => {
+      outward = spot.distance_to(center) / (radius + ball_radius)
+      (height + ball_radius) * (try arch(outward)) - ball_radius
+    }
+  }
+}
+
+// The height of a circle whose radius is 1, this far from its middle.
+pub fn arch(outward: F64) -> F64? {
+  if outward.abs() <= 1.0 { (1.0 - outward * outward).sqrt() } else { none }
+}
+
+// A rock or a log that a ball here is neither over nor beside.
+pub fn Layout.solid_at(self, ball: Point) -> Obstacle? {
+  @obstacles.first_where(obstacle => obstacle.top(ball.spot()) is some(top) and ball.z <= top)
+}
+
+// The way down its side from this place, in degrees to the left of straight ahead.
+pub fn Obstacle.downhill(self, spot: Spot) -> F64 {
+  match self {
+    :bough(x, _) | :log(x, _, _) => if spot.x > x { 0.0 } else { 180.0 }
+    :rock(center, _, _) => (spot - center).degrees()
+  }
+}
+
 pub fn Layout.is_on_green(self, spot: Spot) -> Bool { spot.distance_to(@cup) <= green_radius }
 
 // The tee and the green both jut out into the pond.

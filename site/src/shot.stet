@@ -19,7 +19,9 @@ const forecast_tail = 200
 const contact_time = 20
 
 pub type Ending = sank | holed | stopped
-pub data Knock { obstacle: Obstacle, time: Time }
+
+// `place` is where the ball met the obstacle, before it was moved clear.
+pub data Knock { obstacle: Obstacle, time: Time, place: Point }
 
 pub type Shot {
   pub readonly layout: Layout,
@@ -158,9 +160,11 @@ fn Shot.step(edit self) {
   var ball = copy @ball
   ball.fly()
   if @knock is none and @layout.obstacle_at(ball.place) is some(obstacle) {
-    @knock = Knock { obstacle, time }
+    @knock = Knock { obstacle, time, place: ball.place }
     ball.rebound()
   }
+
+  if @knock is some(knock) { ball.slide_clear(@layout, knock.place.spot()) }
 
   if @layout.ground(ball.place.spot()) == :water {
     @cross_water(edit ball, time)

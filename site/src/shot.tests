@@ -56,8 +56,8 @@ test "a ball is stopped by the first obstacle that it touches, and that ends its
   }
 
   if shot.knock is some(knock) {
-    place = shot.place_at(knock.time)
-    expect place.z <= 0.0 or knock.obstacle.touches(place)
+    expect knock.obstacle.touches(knock.place)
+    expect (knock.place - shot.place_at(knock.time - 1)).length() < 0.021
     expect outcome.judge(shot, 0) is not :made(_)
   }
 }

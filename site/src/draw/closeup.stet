@@ -34,8 +34,8 @@ pub fn Slice.new(layout: Layout, contact: Contact, width: F64, height: F64) -> S
 pub fn Slice.of(shot: Shot, index: Int, width: F64, height: F64) -> Slice {
   var slice = Slice(shot.layout, shot.contacts()[index], width, height)
   if shot.knock is some(knock) and knock.time <= slice.contact.time {
-    // The ball is on its way back, and the green stays on the right, as it is in the strip.
-    slice.facing = -1.0
+    // If the ball is on its way back, the green stays on the right, as it is in the strip.
+    if slice.contact.motion.x < 0.0 { slice.facing = -1.0 }
 
     // Branches may hang above the top of the usual picture.
     if knock.obstacle is :bough(_, clearance) {

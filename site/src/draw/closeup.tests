@@ -30,7 +30,7 @@ test "whatever knocked a ball into the water is in its last close-up, where they
   knock = shot.knock else return
   for (width, height) in canvases {
     slice = Slice.of(shot, shot.contacts().size - 1, width, height)
-    ball = slice.project(shot.place_at(knock.time))
+    ball = slice.project(knock.place)
     beside =
       slice.outline(knock.obstacle).filter(pixel => (pixel.x - ball.x).abs() < 0.13 * slice.scale)
     expect 0.0 < ball.x < width

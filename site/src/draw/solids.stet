@@ -1,5 +1,5 @@
 // The space that an obstacle fills.
-import ../layout { Obstacle, bough_height, bough_thickness, bough_tip, log_radius, log_top }
+import ../layout { Obstacle, arch, bough_height, bough_thickness, bough_tip, log_radius, log_top }
 import ../vector { Spot }
 
 pub data Span { bottom: F64, top: F64 }
@@ -24,9 +24,4 @@ pub fn span_at(obstacle: Obstacle, spot: Spot) -> Span? {
       top: height * (try arch(spot.distance_to(center) / radius)),
     }
   }
-}
-
-// The height of a circle whose radius is 1, this far from its middle.
-fn arch(outward: F64) -> F64? {
-  if outward.abs() <= 1.0 { (1.0 - outward * outward).sqrt() } else { none }
 }
