@@ -77,3 +77,28 @@ test "the close-up of a ball that was just too slow says so" {
   shot = Shot.played(hole(1).layout, hole(1).pond(), Launch {}, 300)
   expect Slice.of(shot, 6, 814.0, 216.0).labels(shot).2.text == "5.49 m/s, on a ramp of 0.0°"
 }
+
+test "a ball that has sunk isn't shown drifting into a rock or a log" {
+  set_time_limit(120s)
+
+  // With little backspin, these dive in at every distance up to the first rock or log.
+  tried = hole(each(3..10))
+  for loft in 40..=100 by 4 {
+    for speed in 130..=200 by 10 {
+      shot = Shot.played(tried.layout, tried.pond(), Launch { loft, speed, spin: 1000 }, 0)
+      if shot.ending == :sank { expect_sinking_clear(shot) }
+    }
+  }
+}
+
+fn expect_sinking_clear(shot: Shot) {
+  slice = Slice.of(shot, shot.contacts().size - 1, 814.0, 216.0)
+  for time in shot.end()..=reel.time_at(shot, reel.last_frame(shot)) by 10 {
+    ball = slice.ball_at(shot, time)
+    middle = (slice.water_line - ball.y) / slice.scale
+    for obstacle in shot.layout.obstacles {
+      span = solids.span_at(obstacle, slice.spot_at(ball.x)) else continue
+      expect not (span.bottom < middle < span.top)
+    }
+  }
+}
