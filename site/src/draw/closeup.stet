@@ -24,6 +24,9 @@ pub data Slice {
   scale: F64,
   // This is -1 if the ball comes to its contact from the right.
   facing: F64 = 1.0,
+  // How many meters a sunk ball can drift before it meets a rock or a log. It never needs more
+  // than 1.
+  room_ahead: F64 = 1.0,
 }
 
 pub fn Slice.new(layout: Layout, contact: Contact, width: F64, height: F64) -> Slice {
@@ -42,6 +45,11 @@ pub fn Slice.of(shot: Shot, index: Int, width: F64, height: F64) -> Slice {
       slice.scale = min(slice.scale, slice.water_line / (clearance + 0.5))
     }
   }
+
+  way = slice.ahead().at_height(0.0)
+  slice.room_ahead = List.filled_by(50, i => F64(i) * 0.02).first_where(meters => {
+    shot.layout.solid_at(shot.last_place() + way * (meters + 0.02)) is not none
+  }) else 1.0
 
   slice
 }
@@ -214,10 +222,11 @@ fn seconds_sunk(shot: Shot, time: Time) -> F64 {
   if shot.ending == :sank { F64(max(time - shot.end(), 0)) / 1000.0 } else { 0.0 }
 }
 
-// The middle of the ball. One that has sunk is shown drifting down.
+// The middle of the ball. One that has sunk is shown drifting down, and on as far as there's room.
 fn Slice.ball_at(self, shot: Shot, time: Time) -> Pixel {
-  drift = (@ahead() * min(@contact.motion.spot().length() * 0.3, 3.0)).at_height(-0.8)
-  @project(shot.place_at(time) + drift * seconds_sunk(shot, time) + Point { z: ball_radius })
+  seconds = seconds_sunk(shot, time)
+  onward = min(min(@contact.motion.spot().length() * 0.3, 3.0) * seconds, @room_ahead)
+  @project(shot.place_at(time) + (@ahead() * onward).at_height(ball_radius - 0.8 * seconds))
 }
 
 pub fn Slice.draw_ball(self, pen: Pen, shot: Shot, time: Time) {
