@@ -85,7 +85,17 @@ pub fn arch(outward: F64) -> F64? {
 
 // A rock or a log that a ball here is neither over nor beside.
 pub fn Layout.solid_at(self, ball: Point) -> Obstacle? {
-  @obstacles.first_where(obstacle => obstacle.top(ball.spot()) is some(top) and ball.z <= top)
+  @obstacles.first_where(obstacle => obstacle.top(ball.spot()) is some(top) and not (ball.z > top))
+}
+
+pub spec fn Layout.is_in_solid(self, ball: Point) -> Bool {
+  any obstacle in @obstacles { obstacle.top(ball.spot()) is some(top) and ball.z <= top }
+}
+
+// A ball that's clear is still clear once it has been lifted to the water's surface.
+pub proof fn lifting_keeps_clear(layout: Layout, ball: Point, height: F64) {
+  require layout.solid_at(ball) is none, not (ball.z - height > 0.0)
+  claim not layout.is_in_solid(ball.spot().at_height(height))
 }
 
 // The way down its side from this place, in degrees to the left of straight ahead.

@@ -3,7 +3,7 @@
 import ./ball { Ball }
 import ./contact { Contact }
 import ./launch { Launch }
-import ./layout { Layout, Obstacle }
+import ./layout { Layout, Obstacle, lifting_keeps_clear }
 import ./vector { Point }
 import ./wake { Wake }
 import ./water { Pond, Surface, Time }
@@ -69,6 +69,12 @@ pub type Shot {
   }
   claim if @wake.pond.surface(@start + @path.size - 1) returns surface {
     @is_wet != is_off_water(@layout, surface, @ball.place)
+  }
+  // From its knock on, the ball is never in a rock or a log, and so makes no contact in one.
+  claim if @knock is some(knock) {
+    every i in 0..@path.size {
+      if @start + i >= knock.time { not @layout.is_in_solid(@path[i]) }
+    }
   }
   // A holed ball is down in the cup, and was slow enough to drop.
   claim if @ending == :holed {
@@ -177,6 +183,7 @@ fn Shot.step(edit self) {
 fn Shot.move(edit self, ball: Ball, time: Time, is_wet: Bool = false) {
   require @ending is none, time == @end() + 1
   proved require @is_still_touching(time) or not is_wet
+  proved require @knock is none or not @layout.is_in_solid(ball.place)
   proved require if @wake.pond.surface(time) returns surface {
     is_wet != is_off_water(@layout, surface, ball.place)
   }
@@ -194,6 +201,7 @@ fn Shot.is_still_touching(self, time: Time) -> Bool {
 fn Shot.cross_water(edit self, edit ball: Ball, time: Time) {
   require @ending is none, time == @end() + 1
   proved require @layout.ground(ball.place.spot()) == :water
+  proved require @knock is none or @layout.solid_at(ball.place) is none
 
   water = @wake.pond.surface(time).at(ball.place.spot())
   if ball.place.z - water.height > 0.0 { return @move(ball, time) }
@@ -203,6 +211,10 @@ fn Shot.cross_water(edit self, edit ball: Ball, time: Time) {
   }
 
   contact = @wake.touch(ball, time)
+  prove @knock is none or not @layout.is_in_solid(contact.place) by {
+    if @knock is not none { lifting_keeps_clear(@layout, ball.place, water.height) }
+  }
+
   @ball = Ball {
     place: contact.place,
     motion: contact.exit_motion(),
@@ -217,6 +229,7 @@ fn Shot.cross_water(edit self, edit ball: Ball, time: Time) {
 fn Shot.cross_land(edit self, edit ball: Ball, time: Time) {
   require @ending is none, time == @end() + 1
   proved require @layout.ground(ball.place.spot()) != :water
+  proved require @knock is none or @layout.solid_at(ball.place) is none
 
   if ball.place.z > 0.0 { return @move(ball, time) }
 
