@@ -72,8 +72,7 @@ test "a double click on Next hole leaves the launch" {
   expect settings(tab) == ["5.0° left", "3.0°", "14.5 m/s", "4,000 rpm"]
 }
 
-// This presses every button that goes away or is covered by a panel. The rest are keys, and Pick
-// up.
+// Apart from Space and Pick up, these are buttons that go away or are covered by a panel.
 const tour: List<Text> = [
   "Holes", "3. The Log", "space", "Replay", "Close", "Try again", "Let it run", "How to play",
   "Close", "Play a round", "Pick up", "Show the whole report", "Close", "Next hole", "Holes",

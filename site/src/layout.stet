@@ -88,6 +88,7 @@ pub fn Layout.solid_at(self, ball: Point) -> Obstacle? {
   @obstacles.first_where(obstacle => obstacle.top(ball.spot()) is some(top) and not (ball.z > top))
 }
 
+// This is what a shot's claim rules out. It differs from `solid_at` only for a height that's NaN.
 pub spec fn Layout.is_in_solid(self, ball: Point) -> Bool {
   any obstacle in @obstacles { obstacle.top(ball.spot()) is some(top) and ball.z <= top }
 }

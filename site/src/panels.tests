@@ -37,7 +37,7 @@ test "on a phone on its side, the replay opens on its reason, and stays there" {
   expect is_reason_in_sight(tab)
 }
 
-test "every panel opens at its top in any window, and doesn't scroll by itself" {
+test "the replay, the scorecard and the help open at their tops in any window, and stay there" {
   set_time_limit(3m)
 
   // This shot has eight contacts, which is more than the replay's table can show at once.
