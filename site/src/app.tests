@@ -1,24 +1,15 @@
-import test_tabs { BrowserTab, css, wait }
+import test_tabs { css, wait }
 import ./aiming
 import ./course { hole }
-import ./draw/camera { Camera }
 import ./launch { Launch }
-import ./playing { degrees_in, open_game, result, set_launch, settings, skip_count }
+import ./playing {
+  brightness, camera_of, degrees_in, hit, open_game, open_third_on_a_wave, point_to, pond_color,
+  result, set_launch, settings, skip_count,
+}
 import ./shot { Shot }
 import ./vector { Point, Spot }
 
 with test_tabs
-
-fn pixel_of(tab: BrowserTab, spot: Spot) -> (F64, F64) {
-  box = tab.bounding_box(css("#pond"))
-  pixel = Camera.framing(hole(1).layout, box.width, box.height).project_flat(spot)
-  (pixel.x, pixel.y)
-}
-
-fn point_to(tab: BrowserTab, spot: Spot) {
-  (x, y) = pixel_of(tab, spot)
-  tab.point_at(css("#pond"), x, y)
-}
 
 test "the first swing skips and falls short, and the skips are counted as they happen" {
   tab = open_game()
@@ -35,7 +26,7 @@ test "the first swing skips and falls short, and the skips are counted as they h
 
 test "a normal shot hits the branches" {
   tab = open_game()
-  set_launch(tab, 25, 150, 200, 1000)
+  set_launch(tab, Launch { aim: 25, loft: 150, speed: 200, spin: 1000 })
   expect settings(tab) == ["2.5° right", "15.0°", "20.0 m/s", "1,000 rpm"]
   tab.click("Swing")
   expect result(tab)[0] == "Hit the branches"
@@ -44,8 +35,7 @@ test "a normal shot hits the branches" {
 test "a ball that gets there with too few skips doesn't count" {
   set_time_limit(120s)
   tab = open_game()
-  set_launch(tab, -20, 10, 180, 5000)
-  tab.click("Swing")
+  hit(tab, Launch { aim: -20, loft: 10, speed: 180, spin: 5000 })
   expect result(tab)
     == ["That doesn't count", "It got there with 2 of the 3 skips that this hole needs."]
 }
@@ -106,12 +96,6 @@ test "the arrows aim and stop at the limits, but a slider keeps its own" {
   expect settings(tab)[..3] == ["1.0° left", "0.0°", "12.6 m/s"]
 }
 
-fn brightness(tab: BrowserTab, spot: Spot) -> Int {
-  (x, y) = pixel_of(tab, spot)
-  color = tab.color_at(css("#pond"), x, y)
-  color.r + color.g + color.b
-}
-
 test "a pebble's waves spread from where its target was dragged" {
   set_time_limit(120s)
   tab = open_game()
@@ -140,7 +124,7 @@ test "the gauge gives the first contact's angle and limit, and warns when it's t
   tab = open_game()
 
   // From 0.5 m up, a level ball at 10 m/s comes down at about 17.3 degrees with little backspin.
-  set_launch(tab, 0, 0, 100, 1000)
+  set_launch(tab, Launch { aim: 0, loft: 0, speed: 100, spin: 1000 })
   [ramp, angle, limit] = tab.texts(css(".gauge dd")) else panic("the gauge has three figures")
   expect ["0.0°", "+0.1°", "−0.1°", "+0.2°", "−0.2°"].has(ramp) and angle.starts_with("17.")
   expect limit == "15.0°" and tab.count(css(".gauge .bad")) == 1
@@ -230,11 +214,11 @@ test "Escape calls off a swing that the mouse is holding, and Enter swings at on
 
 test "a second finger doesn't take over the aim" {
   tab = open_game(has_touch: true)
-  (first, second) =
-    (pixel_of(tab, Spot { x: 5.0, y: 1.0 }), pixel_of(tab, Spot { x: 12.0, y: -2.0 }))
-  tab.finger_down(css("#pond"), first.0, first.1)
-  tab.finger_down(css("#pond"), second.0, second.1, finger: 2)
-  tab.finger_move(css("#pond"), second.0 + 20.0, second.1, finger: 2)
+  first = camera_of(tab, 1).project_flat(Spot { x: 5.0, y: 1.0 })
+  second = camera_of(tab, 1).project_flat(Spot { x: 12.0, y: -2.0 })
+  tab.finger_down(css("#pond"), first.x, first.y)
+  tab.finger_down(css("#pond"), second.x, second.y, finger: 2)
+  tab.finger_move(css("#pond"), second.x + 20.0, second.y, finger: 2)
   expect settings(tab)[0] == "11.3° left"
 }
 
@@ -283,12 +267,7 @@ test "a wave is drawn where it is at that moment" {
 }
 
 test "the gauge's angle takes in the ramp of a passing wave" {
-  tab = open_game()
-  tab.click("Holes")
-  tab.click("3. The Log")
-  set_launch(tab, -60, 10, 150, 5000)
-  tab.click("Throw pebble")
-  wait(1800ms)
+  tab = open_third_on_a_wave()
   figures = tab.texts(css(".gauge dd")).map(figure => degrees_in(figure))
   expect figures[0] > 5.0 and (figures[1] - figures[0]).is_near(10.7, 0.4)
 }
@@ -296,16 +275,14 @@ test "the gauge's angle takes in the ramp of a passing wave" {
 test "the ball is drawn where its shot has it" {
   tab = open_game()
   tab.set_frame_rate(25)
-  box = tab.bounding_box(css("#pond"))
-  view = Camera.framing(hole(1).layout, box.width, box.height)
+  camera = camera_of(tab, 1)
   flight = Shot.played(hole(1).layout, hole(1).pond(), Launch {}, 0)
   tab.click("Swing")
 
   // Half a second is 300 ms of flight, give or take a frame. Only the ball itself is pure white.
   wait(500ms)
   expect List.filled_by(13, i => 270 + i * 5).any(time => {
-    pixel = view.project(flight.place_at(time) + Point { z: 0.1 })
-    color = tab.color_at(css("#pond"), pixel.x, pixel.y)
+    color = pond_color(tab, camera.project(flight.place_at(time) + Point { z: 0.1 }))
     color.r + color.g + color.b == 765
   })
 }

@@ -2,8 +2,7 @@
 import random
 import test_tabs { BrowserTab, css, wait }
 import ./course { hole }
-import ./launch { Launch }
-import ./launches { safe_shot }
+import ./launches { bad_on_third, safe_shot }
 import ./playing { camera_of, hit, is_target_at, open_game, open_hole, result, settings }
 import ./vector { heading }
 
@@ -42,7 +41,7 @@ test "a double press on Try again or Let it run leaves the launch and the target
   (width, height, by_touch) = each((1280, 800, false), (390, 800, true), (780, 360, true))
   tab = open_hole(3, has_touch: by_touch)
   tab.set_reduced_motion(true)
-  hit(tab, Launch { aim: 60, loft: 10, speed: 150, spin: 5000 })
+  hit(tab, bad_on_third)
   _ = result(tab)
   tab.resize(width, height)
   (launch, target) = (settings(tab), camera_of(tab, 3).project_flat(hole(3).tip.pebble))

@@ -1,7 +1,10 @@
 // Rounds, played through the page.
 import test_tabs { BrowserTab, css, wait }
+import ./course { HoleNumber }
 import ./launches { ace, safe_shot, sinker }
-import ./playing { open_game, open_round, pick_up_button, result, skip_count, standing, hit }
+import ./playing {
+  choose_hole, hit, open_game, open_round, pick_up_button, result, skip_count, standing,
+}
 
 with test_tabs
 
@@ -78,9 +81,8 @@ fn play_third_hole(tab: BrowserTab) {
   expect tab.is_visible("On the green, with 2 skips!") and standing(tab) == "hole 3, par 4: 7, +4"
 }
 
-fn practice(tab: BrowserTab, name: Str) {
-  tab.click("Holes")
-  tab.click(name)
+fn practice(tab: BrowserTab, number: HoleNumber) {
+  choose_hole(tab, number)
   expect standing(tab) == "practice"
 }
 
@@ -90,7 +92,7 @@ fn play_fourth_hole(tab: BrowserTab) {
   tab.reload()
   expect standing(tab) == "hole 4, par 4: 1, +4" and tab.is_enabled("Swing")
 
-  practice(tab, "1. Still Water")
+  practice(tab, 1)
   tab.click("Caddie")
   hit(tab, ace)
   expect result(tab)[0].starts_with("In the cup")
@@ -182,7 +184,7 @@ test "a used free pebble and a paid caddie stand, and the round waits through a 
   tab = open_round()
   tab.press("p")
   tab.press("c")
-  practice(tab, "1. Still Water")
+  practice(tab, 1)
   tab.press("p")
   tab.press("space")
   tab.reload()
@@ -207,7 +209,7 @@ test "a hole whose last ball is lost is picked up" {
   if each(true, false) {
     tab.reload()
   } else {
-    practice(tab, "1. Still Water")
+    practice(tab, 1)
     tab.click("Resume round")
   }
 
@@ -245,7 +247,7 @@ test "a reload returns each tab to what it was playing" {
   set_time_limit(2m)
   first = open_round()
   second = open_game()
-  practice(second, "2. Pitter-Patter")
+  practice(second, 2)
   first.reload()
   second.reload()
   expect standing(first) == "hole 1, par 3: 0, E" and standing(second) == "practice"

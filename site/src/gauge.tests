@@ -1,18 +1,17 @@
 import test_tabs { css, wait }
 import ./course { hole }
 import ./launch { Launch }
+import ./launches { good_on_third }
 import ./play { Play }
-import ./playing { degrees_in, open_game, result, set_launch, water_level }
+import ./playing { degrees_in, open_game, open_hole, result, set_launch, water_level }
 import ./vector { heading }
 
 with test_tabs
 
 test "the gauge draws the wave that the ball would meet, which isn't there yet" {
   set_time_limit(120s)
-  tab = open_game()
-  tab.click("Holes")
-  tab.click("3. The Log")
-  set_launch(tab, -60, 10, 150, 5000)
+  tab = open_hole(3)
+  set_launch(tab, good_on_third)
   wait(1s)
   tab.click("Throw pebble")
   wait(2200ms)
@@ -20,7 +19,7 @@ test "the gauge draws the wave that the ball would meet, which isn't there yet" 
   var play = Play(hole(3))
   play.throw_pebble(hole(3).tip.pebble)
   play.advance(2200)
-  contact = play.forecast(Launch { aim: -60, loft: 10, speed: 150, spin: 5000 }).contacts()[0]
+  contact = play.forecast(good_on_third).contacts()[0]
   expect degrees_in(tab.texts(css(".gauge dd"))[0]).is_near(contact.impact().ramp, 0.2)
 
   // These are clear of the lines that show the angles. A pixel is 1.5 cm, and the wave is 10 high.
@@ -32,9 +31,7 @@ test "the gauge draws the wave that the ball would meet, which isn't there yet" 
 
 test "the ball meets just what the gauge showed as it was hit" {
   set_time_limit(120s)
-  tab = open_game()
-  tab.click("Holes")
-  tab.click("4. The Spring")
+  tab = open_hole(4)
   wait(2400ms)
   shown = tab.texts(css(".gauge dd"))
   tab.click("Swing")
@@ -47,7 +44,7 @@ test "the ball meets just what the gauge showed as it was hit" {
 test "an angle that's just too steep doesn't read as its limit, in the gauge or the replay" {
   set_time_limit(120s)
   tab = open_game()
-  set_launch(tab, 0, 49, 109, 1800)
+  set_launch(tab, Launch { aim: 0, loft: 49, speed: 109, spin: 1800 })
   expect tab.texts(css(".gauge dd"))[1..] == ["16.6003°", "16.6000°"]
   tab.resize(390, 800)
   expect not tab.overflows_horizontally(css(".gauge dl"))

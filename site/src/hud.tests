@@ -4,7 +4,8 @@ import ./aiming
 import ./course { HoleNumber, hole }
 import ./draw/camera { Camera }
 import ./launch { Launch }
-import ./playing { camera_of, hit, open_hole, open_round, pick_up_button, result, set_launch }
+import ./launches { bad_on_third }
+import ./playing { camera_of, choose_hole, hit, open_hole, open_round, pick_up_button, result }
 import ./vector
 
 with test_tabs
@@ -50,8 +51,7 @@ test "the longest report is clear of the ring and the pebble's target, on every 
   set_time_limit(5m)
   number: HoleNumber = each(1..10)
   tab = open_hole(number)
-  set_launch(tab, 0, 160, 200, 5000)
-  tab.click("Swing")
+  hit(tab, Launch { aim: 0, loft: 160, speed: 200, spin: 5000 })
   expect result(tab)[1].starts_with("That knocked it down. It met the water at")
   expect_clear_on_any_screen(tab, number)
 }
@@ -122,13 +122,8 @@ fn fits(box: BoundingBox, width: F64, height: F64) -> Bool {
 }
 
 fn round_at(number: HoleNumber) -> BrowserTab {
-  tab = open_round()
+  tab = open_round(at_hole: number)
   tab.set_reduced_motion(true)
-  for _ in 1..number {
-    tab.click(pick_up_button)
-    tab.click("Next hole")
-  }
-
   tab
 }
 
@@ -162,8 +157,7 @@ test "the first screen offers a round, or to resume one, and covers nothing" {
   tab = open_hole(number)
   expect tab.is_visible("Play a round") and faults(tab, number) == []
   tab.click("Play a round")
-  tab.click("Holes")
-  tab.click("{number}. {hole(number).name}")
+  choose_hole(tab, number)
   expect tab.is_visible("Resume round") and faults(tab, number) == []
 }
 
@@ -188,17 +182,16 @@ test "a finishing shot's three buttons cover nothing, before or after the report
 test "Try again, Replay and Let it run can be pressed on a phone, and leave the shot in sight" {
   set_time_limit(3m)
   (width, height) = each((1280, 800), (390, 800), (780, 360))
-  launch = Launch { aim: 60, loft: 10, speed: 150, spin: 5000 }
   tab = open_hole(3)
   tab.set_reduced_motion(true)
   tab.press("p")
   wait(1800ms)
-  hit(tab, launch)
-  expect result(tab)[0] == "Hit the log" and faults(tab, 3, launch: launch) == []
+  hit(tab, bad_on_third)
+  expect result(tab)[0] == "Hit the log" and faults(tab, 3, launch: bad_on_third) == []
 
   tab.resize(width, height)
   for button in ["Replay", "Close", "Try again"] { tab.click(button) }
-  expect tab.is_visible(css(".gauge")) and faults(tab, 3, launch: launch) == []
+  expect tab.is_visible(css(".gauge")) and faults(tab, 3, launch: bad_on_third) == []
   tab.resize(width, height)
   tab.click("Let it run")
   expect not tab.is_visible("The water is waiting")

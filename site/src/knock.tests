@@ -6,7 +6,7 @@ import ./launch { Launch }
 import ./layout { Layout, Obstacle }
 import ./outcome
 import ./play { Play }
-import ./playing { hit, open_hole, result, skip_count }
+import ./playing { closeup_color, hit, open_hole, result, skip_count, wood }
 import ./shot { Shot }
 import ./vector { Point, Spot, heading }
 import ./words
@@ -74,17 +74,7 @@ test "a ball that clips a log's top meets the water beside it, in the close-up t
   wait(200ms)
 
   // The ball has come down beyond the log, and the green is on the right.
-  box = tab.bounding_box(css("#closeup"))
-  scale = box.width / 4.2
-  is_wood = [-0.4, 0.0, 0.15].map(along => {
-    color = tab.color_at(
-      css("#closeup"),
-      box.width / 2.0 + along * scale,
-      box.height * 0.76 - 0.28 * scale,
-    )
-    (color.r, color.g, color.b) == (168, 122, 78)
-  })
-
+  is_wood = [-0.4, 0.0, 0.15].map(along => closeup_color(tab, along, 0.28) == wood)
   expect is_wood == [true, false, false]
 }
 

@@ -5,23 +5,19 @@ import ./aiming
 import ./course { HoleNumber, hole }
 import ./draw/camera { Pixel }
 import ./launch { Launch }
+import ./launches { good_on_third }
 import ./playing { camera_of, is_target_at, open_hole, result, set_launch, settings }
 import ./vector { Spot, heading }
 
 with test_tabs
 
-// On the third hole, this puts the ring beside the target.
-const good = Launch { aim: -60, loft: 10, speed: 150, spin: 5000 }
 const phones = [(390, 800), (780, 360), (320, 640)]
 
-fn set(tab: BrowserTab, launch: Launch) {
-  set_launch(tab, launch.aim, launch.loft, launch.speed, launch.spin)
-}
-
+// The good launch puts the ring beside the target.
 fn third_hole_at(size: (Int, Int)) -> BrowserTab {
   tab = open_hole(3, has_touch: true)
   tab.resize(size.0, size.1)
-  set(tab, good)
+  set_launch(tab, good_on_third)
   tab
 }
 
@@ -34,12 +30,12 @@ fn drag(tab: BrowserTab, from: Pixel, to: Pixel) {
 test "a drag from the ring's middle aims, and leaves the target beside it" {
   set_time_limit(2m)
   tab = third_hole_at(phones[each(0..3)])
-  ring = camera_of(tab, 3).project_flat(aiming.landing(good))
+  ring = camera_of(tab, 3).project_flat(aiming.landing(good_on_third))
   drag(tab, ring, Pixel { ..ring, x: ring.x + 40.0 })
-  expect tab.value("Aim").to_int() is some(aim) and aim > good.aim
+  expect tab.value("Aim").to_int() is some(aim) and aim > good_on_third.aim
   expect is_target_at(tab, camera_of(tab, 3).project_flat(hole(3).tip.pebble))
 
-  set(tab, good)
+  set_launch(tab, good_on_third)
   tab.tap("Throw pebble")
   wait(1800ms)
   tab.tap("Swing")
@@ -72,7 +68,7 @@ test "any drag moves just one marker: the target if it's in reach and nearest, a
     for _ in 0..2 { tab.press("c") }
     near = tip.pebble + heading(rng.float() * 360.0) * (rng.float() * 30.0 / target.scale)
     launch = aiming.aimed_at(Launch {}, near)
-    set(tab, launch)
+    set_launch(tab, launch)
     ring = camera.project_flat(aiming.landing(launch))
 
     // Half of the presses are on a marker's very middle.

@@ -2,6 +2,7 @@
 import random
 import test_tabs { BrowserTab, css, wait }
 import ./launch { Launch }
+import ./launches { good_on_third }
 import ./playing { hit, open_hole, result }
 
 with test_tabs
@@ -22,7 +23,7 @@ test "on a phone on its side, the replay opens on its reason, and stays there" {
   (width, height) = each((780, 360), (640, 360), (802, 293))
   tab = open_hole(3, has_touch: true)
   tab.resize(width, height)
-  hit(tab, Launch { aim: -60, loft: 10, speed: 150, spin: 5000 })
+  hit(tab, good_on_third)
   expect result(tab)[0] == "Hit the log"
   tab.tap("Replay")
   expect is_reason_in_sight(tab) and tab.is_focused("Pause")

@@ -1,8 +1,10 @@
 // Steps that the page tests share.
-import test_tabs { BrowserTab, becomes_true, css, open_blank_tab, wait }
+import test_tabs { BrowserTab, TestColor, becomes_true, css, open_blank_tab, wait }
 import ./course { HoleNumber, hole }
 import ./draw/camera { Camera, Pixel }
 import ./launch { Launch }
+import ./launches { good_on_third }
+import ./vector { Point, Spot }
 
 // A small window and few frames keep the tests quick. Neither changes what a shot does.
 pub fn open_game(has_touch: Bool = false, browser: Str = "tab") -> BrowserTab {
@@ -14,17 +16,50 @@ pub fn open_game(has_touch: Bool = false, browser: Str = "tab") -> BrowserTab {
   tab
 }
 
-pub fn open_hole(number: HoleNumber, has_touch: Bool = false) -> BrowserTab {
-  tab = open_game(has_touch: has_touch)
+pub fn choose_hole(tab: BrowserTab, number: HoleNumber) {
   tab.click("Holes")
   tab.click("{number}. {hole(number).name}")
+}
+
+pub fn open_hole(number: HoleNumber, has_touch: Bool = false) -> BrowserTab {
+  tab = open_game(has_touch: has_touch)
+  choose_hole(tab, number)
   tab
 }
 
-pub fn set_launch(tab: BrowserTab, aim: Int, loft: Int, speed: Int, spin: Int) {
-  for (name, amount) in [("Aim", aim), ("Loft", loft), ("Speed", speed), ("Backspin", spin)] {
-    tab.type(name, "{amount}")
+// The third hole, at the moment when a pebble's wave would lift the good launch over the log.
+pub fn open_third_on_a_wave() -> BrowserTab {
+  tab = open_hole(3)
+  set_launch(tab, good_on_third)
+  tab.click("Throw pebble")
+  wait(1800ms)
+  tab
+}
+
+pub const pick_up_button = css("#pick-up")
+
+// A new round, in which the holes before this one have been picked up.
+pub fn open_round(at_hole: HoleNumber = 1) -> BrowserTab {
+  tab = open_game()
+  tab.click("Play a round")
+  for _ in 1..at_hole {
+    tab.click(pick_up_button)
+    tab.click("Next hole")
   }
+
+  tab
+}
+
+pub fn set_launch(tab: BrowserTab, launch: Launch) {
+  tab.type("Aim", "{launch.aim}")
+  tab.type("Loft", "{launch.loft}")
+  tab.type("Speed", "{launch.speed}")
+  tab.type("Backspin", "{launch.spin}")
+}
+
+pub fn hit(tab: BrowserTab, launch: Launch) {
+  set_launch(tab, launch)
+  tab.click("Swing")
 }
 
 pub fn settings(tab: BrowserTab) -> List<Text> { tab.texts(css(".slider b")) }
@@ -34,6 +69,22 @@ pub fn skip_count(tab: BrowserTab) -> Text { tab.texts(css("#skip-count")).join(
 pub fn result(tab: BrowserTab) -> List<Text> {
   expect becomes_true(15s, () => tab.count(css(".result")) == 1)
   tab.texts(css(".result h3, .result p"))
+}
+
+pub fn column(tab: BrowserTab, number: Int) -> List<Text> {
+  tab.texts(css("tbody tr > :nth-child({number})"))
+}
+
+// The obstacles' colors in the replay.
+pub const wood = TestColor { r: 168, g: 122, b: 78, a: 255 }
+pub const stone = TestColor { r: 125, g: 128, b: 126, a: 255 }
+pub const leaves = TestColor { r: 92, g: 156, b: 76, a: 255 }
+
+// The close-up's color this many meters past the contact, and this high above still water.
+pub fn closeup_color(tab: BrowserTab, along: F64, up: F64) -> TestColor {
+  box = tab.bounding_box(css("#closeup"))
+  scale = box.width / 4.2
+  tab.color_at(css("#closeup"), box.width / 2.0 + along * scale, box.height * 0.76 - up * scale)
 }
 
 // The water's height on a canvas that shows a slice of it, this many meters past the contact.
@@ -52,28 +103,37 @@ pub fn degrees_in(text: Str) -> F64 {
   text.replace("°", "").replace("−", "-").to_float() else panic("that isn't an angle")
 }
 
-pub fn open_round() -> BrowserTab {
-  tab = open_game()
-  tab.click("Play a round")
-  tab
-}
-
-pub fn hit(tab: BrowserTab, launch: Launch) {
-  set_launch(tab, launch.aim, launch.loft, launch.speed, launch.spin)
-  tab.click("Swing")
-}
-
 // The hole's number and par, its strokes, and the round's total.
 pub fn standing(tab: BrowserTab) -> Text {
   [par, strokes, total] = tab.texts(css(".standing dd")) else return "practice"
   "hole {tab.texts(css(".hole h2"))[0].cut('.').0}, par {par}: {strokes}, {total}"
 }
 
-pub const pick_up_button = css("#pick-up")
-
 pub fn camera_of(tab: BrowserTab, number: HoleNumber) -> Camera {
   box = tab.bounding_box(css("#pond"))
   Camera.framing(hole(number).layout, box.width, box.height)
+}
+
+pub fn pond_color(tab: BrowserTab, pixel: Pixel) -> TestColor {
+  tab.color_at(css("#pond"), pixel.x, pixel.y)
+}
+
+// The picture at these places, in the next frame.
+pub fn colors_at(tab: BrowserTab, number: HoleNumber, points: [Point]) -> List<TestColor> {
+  wait(200ms)
+  camera = camera_of(tab, number)
+  points.map(point => pond_color(tab, camera.project(point)))
+}
+
+// These two are for the first hole.
+pub fn brightness(tab: BrowserTab, spot: Spot) -> Int {
+  color = pond_color(tab, camera_of(tab, 1).project_flat(spot))
+  color.r + color.g + color.b
+}
+
+pub fn point_to(tab: BrowserTab, spot: Spot) {
+  pixel = camera_of(tab, 1).project_flat(spot)
+  tab.point_at(css("#pond"), pixel.x, pixel.y)
 }
 
 // Whether the next frame has the pebble's target here. Its middle is a pale stone, 9 pixels wide,

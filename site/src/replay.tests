@@ -1,28 +1,27 @@
 import test_tabs { BrowserTab, TestColor, css, wait }
 import ./course { HoleNumber, hole }
 import ./launch { Launch }
+import ./launches { good_on_third, sinker }
 import ./layout { Obstacle }
 import ./play { Play }
 import ./vector { Point, Spot, heading }
-import ./playing { degrees_in, open_game, open_hole, result, set_launch, skip_count, water_level }
+import ./playing {
+  closeup_color, column, degrees_in, hit, leaves, open_game, open_hole, open_third_on_a_wave,
+  result, set_launch, skip_count, stone, water_level, wood,
+}
 
 with test_tabs
 
-fn column(tab: BrowserTab, number: Int) -> List<Text> {
-  tab.texts(css("tbody td:nth-child({number})"))
-}
-
-fn replay_of(aim: Int, loft: Int, speed: Int, spin: Int, on_hole: HoleNumber = 1) -> BrowserTab {
+fn replay_of(launch: Launch, on_hole: HoleNumber = 1) -> BrowserTab {
   tab = open_hole(on_hole)
-  set_launch(tab, aim, loft, speed, spin)
-  tab.click("Swing")
+  hit(tab, launch)
   _ = result(tab)
   tab.click("Replay")
   tab
 }
 
 test "the replay lists every contact, and says why the last sank" {
-  tab = replay_of(0, 0, 100, 4000)
+  tab = replay_of(sinker)
   expect tab.is_visible("The last contact was too slow")
   expect tab.texts(css("#last-reason")) == ["It was down to 5.3 m/s, and a skip needs 5.5."]
 
@@ -35,7 +34,7 @@ test "the replay lists every contact, and says why the last sank" {
 
 test "the replay plays through, stops at a chosen contact, and starts again from its end" {
   set_time_limit(120s)
-  tab = replay_of(0, 0, 100, 4000)
+  tab = replay_of(sinker)
   wait(3s)
   expect tab.is_visible("Contact 2 of 5")
   tab.click("Contact 4")
@@ -53,10 +52,10 @@ test "the replay plays through, stops at a chosen contact, and starts again from
 
 test "the replay says why a last contact held, or was too steep" {
   set_time_limit(120s)
-  held = replay_of(-23, 20, 137, 3000)
+  held = replay_of(Launch { aim: -23, loft: 20, speed: 137, spin: 3000 })
   expect held.is_visible("The last contact held")
   held.close()
-  steep = replay_of(0, 100, 100, 1000)
+  steep = replay_of(Launch { aim: 0, loft: 100, speed: 100, spin: 1000 })
   expect steep.is_visible("The last contact was too steep") and column(steep, 5) == ["15.0°"]
 }
 
@@ -78,12 +77,7 @@ fn closeup_level(tab: BrowserTab, meters: F64) -> F64 {
 
 test "the ramp that's drawn under a contact is the one that the ball met" {
   set_time_limit(120s)
-  tab = open_game()
-  tab.click("Holes")
-  tab.click("3. The Log")
-  set_launch(tab, -60, 10, 150, 5000)
-  tab.click("Throw pebble")
-  wait(1800ms)
+  tab = open_third_on_a_wave()
   tab.click("Swing")
   expect result(tab)[0].starts_with("On the green")
 
@@ -106,21 +100,9 @@ test "the ramp that's drawn under a contact is the one that the ball met" {
   expect (degrees_in(column(tab, 4)[0]) - listed).is_near(10.7, 0.4)
 }
 
-// The close-up's color this many meters past the contact, and this high above still water.
-fn closeup_color(tab: BrowserTab, along: F64, up: F64) -> TestColor {
-  box = tab.bounding_box(css("#closeup"))
-  scale = box.width / 4.2
-  tab.color_at(css("#closeup"), box.width / 2.0 + along * scale, box.height * 0.76 - up * scale)
-}
-
 test "the close-up rests the ball on its contact, in a wedge that tilts with the water" {
   set_time_limit(120s)
-  tab = open_game()
-  tab.click("Holes")
-  tab.click("3. The Log")
-  set_launch(tab, -60, 10, 150, 5000)
-  tab.click("Throw pebble")
-  wait(1800ms)
+  tab = open_third_on_a_wave()
   tab.click("Swing")
   _ = result(tab)
   tab.click("Replay")
@@ -147,9 +129,7 @@ fn is_grass(color: TestColor) -> Bool { color.g > color.b + 40 }
 
 test "a ball that lands on the green is shown on grass in the close-up" {
   set_time_limit(120s)
-  tab = open_game()
-  tab.click("Holes")
-  tab.click("2. Pitter-Patter")
+  tab = open_hole(2)
   tab.click("Caddie")
   tab.click("Swing")
   expect result(tab)[0] == "Inside the ring, with 7 skips!"
@@ -178,7 +158,7 @@ test "the replay shows water where the ball had water, and grass where it had gr
     Launch {},
   )
   shot = Shot.played(hole(1).layout, hole(1).pond(), launch, 0)
-  tab = replay_of(launch.aim, launch.loft, launch.speed, launch.spin)
+  tab = replay_of(launch)
   tab.click("Contact {shot.contacts().size}")
   wait(200ms)
 
@@ -197,7 +177,7 @@ fn heading_and_reason(tab: BrowserTab) -> List<Text> { tab.texts(css("dialog h2,
 
 test "the replay of a ball that hit the log names it, and lists the knock between the contacts" {
   set_time_limit(120s)
-  tab = replay_of(-60, 10, 150, 5000, on_hole: 3)
+  tab = replay_of(good_on_third, on_hole: 3)
   expect heading_and_reason(tab) == [
     "The ball hit the log",
     "That knocked it down. It was down to 2.4 m/s, and a skip needs 5.5.",
@@ -210,14 +190,14 @@ test "the replay of a ball that hit the log names it, and lists the knock betwee
 
 test "the replay of a ball that hit the rock names it" {
   set_time_limit(120s)
-  tab = replay_of(0, 20, 140, 3000, on_hole: 5)
+  tab = replay_of(Launch { aim: 0, loft: 20, speed: 140, spin: 3000 }, on_hole: 5)
   expect heading_and_reason(tab)[0] == "The ball hit the rock"
   expect skip_count(tab) == "1 skip, 3 needed"
 }
 
 test "a knock by the branches comes before the only contact" {
   set_time_limit(120s)
-  tab = replay_of(0, 160, 180, 3000)
+  tab = replay_of(Launch { aim: 0, loft: 160, speed: 180, spin: 3000 })
   expect heading_and_reason(tab)[0] == "The ball hit the branches"
   expect column(tab, 6) == ["Hit the branches", "Sank: too steep"] and column(tab, 1) == ["", "1"]
   expect degrees_in(column(tab, 4)[1]).is_near(77.0, 0.5) and column(tab, 5) == ["", "13.0°"]
@@ -272,16 +252,12 @@ test "a knock over the bank comes after the last contact" {
     .starts_with("That knocked it down on the grass, after a contact that held. It met")
 }
 
-const wood = TestColor { r: 168, g: 122, b: 78, a: 255 }
-const stone = TestColor { r: 125, g: 128, b: 126, a: 255 }
-const leaves = TestColor { r: 92, g: 156, b: 76, a: 255 }
-
 test "the close-up shows the log or the rock beside the falling ball, toward the green" {
   set_time_limit(120s)
   (tab, color) = if each(true, false) {
-    (replay_of(-60, 10, 150, 5000, on_hole: 3), wood)
+    (replay_of(good_on_third, on_hole: 3), wood)
   } else {
-    (replay_of(0, 20, 140, 3000, on_hole: 5), stone)
+    (replay_of(Launch { aim: 0, loft: 20, speed: 140, spin: 3000 }, on_hole: 5), stone)
   }
 
   tab.click("Contact 2")
@@ -291,7 +267,7 @@ test "the close-up shows the log or the rock beside the falling ball, toward the
 
 test "the close-up reaches up to the branches that knocked the ball down" {
   set_time_limit(120s)
-  tab = replay_of(0, 160, 180, 3000)
+  tab = replay_of(Launch { aim: 0, loft: 160, speed: 180, spin: 3000 })
   tab.click("Contact 1")
   wait(200ms)
   width = tab.bounding_box(css("#closeup")).width
@@ -325,14 +301,14 @@ test "the close-up has an obstacle just where the hole has one" {
 
   // These hit a log, a rock and a rock's side, and pass under branches and beside a rock.
   (number, launch, index): (HoleNumber, Launch, Int) = each(
-    (3, Launch { aim: -60, loft: 10, speed: 150, spin: 5000 }, 1),
+    (3, good_on_third, 1),
     (5, Launch { speed: 140 }, 1),
     (5, Launch { aim: 68, speed: 140 }, 1),
-    (3, Launch { aim: -60, loft: 10, speed: 150, spin: 5000 }, 0),
+    (3, good_on_third, 0),
     (5, Launch { aim: -100, speed: 140 }, 1),
   )
   shot = Shot.played(hole(number).layout, hole(number).pond(), launch, 0)
-  tab = replay_of(launch.aim, launch.loft, launch.speed, launch.spin, on_hole: number)
+  tab = replay_of(launch, on_hole: number)
   tab.resize(390, 800)
   tab.click("Contact {index + 1}")
   wait(200ms)
@@ -400,8 +376,8 @@ test "the replay never has to be scrolled sideways, even with its longest figure
       tab.click("Throw pebble")
       wait(2400ms)
     }
-    "a knock" => set_launch(tab, 0, 160, 180, 3000)
-    else => set_launch(tab, 0, 49, 109, 1800)
+    "a knock" => set_launch(tab, Launch { aim: 0, loft: 160, speed: 180, spin: 3000 })
+    else => set_launch(tab, Launch { aim: 0, loft: 49, speed: 109, spin: 1800 })
   }
 
   tab.click("Swing")
@@ -418,7 +394,7 @@ test "the replay never has to be scrolled sideways, even with its longest figure
 
 test "the ball comes into the close-up with no label over it" {
   set_time_limit(120s)
-  tab = replay_of(0, 0, 180, 3000)
+  tab = replay_of(Launch { aim: 0, loft: 0, speed: 180, spin: 3000 })
   tab.type("Moment", "1")
   wait(200ms)
 
@@ -440,7 +416,7 @@ fn strip_color_at(tab: BrowserTab, number: HoleNumber, meters: F64, up: F64) -> 
 
 test "the strip shows the branches 6 m out and the log 10.5 m out" {
   set_time_limit(120s)
-  tab = replay_of(-60, 10, 150, 5000, on_hole: 3)
+  tab = replay_of(good_on_third, on_hole: 3)
   wait(200ms)
   expect strip_color_at(tab, 3, 6.0, 1.2) == leaves and strip_color_at(tab, 3, 10.5, 0.2) == wood
 }
@@ -481,7 +457,7 @@ test "the strip shows every obstacle where it is, on every hole" {
 
   // This ball sinks short of them all, so that its path hides none.
   number: HoleNumber = each(1..10)
-  tab = replay_of(0, 0, 100, 1000, on_hole: number)
+  tab = replay_of(Launch { aim: 0, loft: 0, speed: 100, spin: 1000 }, on_hole: number)
   wait(200ms)
   for block in hole(number).layout.obstacles.map(block_of) {
     for meters in [block.from - 0.07, block.from + 0.07, block.to - 0.07, block.to + 0.07] {

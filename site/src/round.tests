@@ -1,7 +1,7 @@
 // Whole holes, played through the page as someone would who followed the caddie.
 import test_tabs { BrowserTab, becomes_true, css, wait }
 import ./course { hole, hole_count }
-import ./playing { open_game, result }
+import ./playing { open_game, open_hole, result }
 
 with test_tabs
 
@@ -38,9 +38,7 @@ test "someone who follows the caddie finishes all nine holes" {
 }
 
 test "the caddie never calls a swing at the log on flat water" {
-  tab = open_game()
-  tab.click("Holes")
-  tab.click("3. The Log")
+  tab = open_hole(3)
   tab.press("c")
   expect not becomes_true(3s, () => call(tab) != "Not yet")
   tab.press("space")

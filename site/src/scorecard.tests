@@ -1,20 +1,16 @@
 import test_tabs { BrowserTab, css, role, wait }
+import ./launch { Launch }
 import ./launches { ace }
 import ./playing {
-  hit, open_game, open_round, pick_up_button, result, set_launch, skip_count, standing,
+  choose_hole, column, hit, open_game, open_round, pick_up_button, result, skip_count, standing,
 }
 
 with test_tabs
 
-fn column(tab: BrowserTab, number: Int) -> List<Text> {
-  tab.texts(css("tbody tr > :nth-child({number})"))
-}
-
 test "a finished hole goes on the card, and a reload starts at the next" {
   set_time_limit(120s)
   tab = open_game()
-  set_launch(tab, -23, 20, 137, 3000)
-  tab.click("Swing")
+  hit(tab, Launch { aim: -23, loft: 20, speed: 137, spin: 3000 })
   expect result(tab)[0] == "In the cup, with 5 skips!"
     and tab.is_visible(role(:img, "3 of 3 stars"))
   tab.click("Next hole")
@@ -38,8 +34,7 @@ test "one and two stars go on the hole that was played, and a worse shot takes n
     (75, 140, "On the green, with 6 skips!", 1, 2, "7"),
   ] {
     tab.click("2. Pitter-Patter")
-    set_launch(tab, aim, 35, speed, 2000)
-    tab.click("Swing")
+    hit(tab, Launch { aim, loft: 35, speed, spin: 2000 })
     expect result(tab)[0] == headline and tab.count(css(".result .lit")) == earned
     tab.click("Holes")
     expect column(tab, 3)[..3] == ["–", most_skips, "–"]
@@ -49,8 +44,7 @@ test "one and two stars go on the hole that was played, and a worse shot takes n
 
 test "too few skips leave the card empty, and offer no next hole" {
   tab = open_game()
-  set_launch(tab, -20, 10, 180, 5000)
-  tab.click("Swing")
+  hit(tab, Launch { aim: -20, loft: 10, speed: 180, spin: 5000 })
   expect result(tab)[0] == "That doesn't count" and not tab.is_visible("Next hole")
   tab.click("Holes")
   expect tab.is_visible("0 of 27 stars. Choose any hole to play it.")
@@ -59,8 +53,7 @@ test "too few skips leave the card empty, and offer no next hole" {
 test "a ball waits while the card is open, and is given up if the hole is left" {
   set_time_limit(120s)
   tab = open_game()
-  set_launch(tab, -23, 20, 137, 3000)
-  tab.click("Swing")
+  hit(tab, Launch { aim: -23, loft: 20, speed: 137, spin: 3000 })
   wait(1s)
   tab.click("Holes")
   wait(10s)
@@ -168,12 +161,7 @@ test "the card has each hole's par and score, and marks those under and over par
 
 test "a reload after the ninth hole shows the card, and the next opens in practice" {
   set_time_limit(2m)
-  tab = open_round()
-  for _ in 1..9 {
-    tab.click(pick_up_button)
-    tab.click("Next hole")
-  }
-
+  tab = open_round(at_hole: 9)
   tab.click(pick_up_button)
   tab.reload()
   expect heading(tab) == "A new best round!" and totals(tab) == ["36", "81 (+45)", "81 (+45)"]
@@ -185,8 +173,7 @@ test "a waiting round is resumed from the card, and Escape doesn't discard it" {
   set_time_limit(2m)
   tab = open_round()
   tab.press("space")
-  tab.click("Holes")
-  tab.click("5. Dogleg")
+  choose_hole(tab, 5)
   tab.click("Holes")
   start_from_card(tab)
   tab.press("escape")

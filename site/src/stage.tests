@@ -1,8 +1,8 @@
 // What the main canvas shows, read back a pixel at a time.
 import test_tabs { BrowserTab, TestColor, css, wait }
 import ./course { HoleNumber, hole }
-import ./launch { Launch }
-import ./playing { camera_of, open_game, set_launch }
+import ./launch { Aim, Launch }
+import ./playing { camera_of, open_hole, pond_color, set_launch }
 import ./shot { Shot }
 import ./vector { Point, heading }
 
@@ -15,9 +15,7 @@ test "the target takes a tie, and nothing beyond its reach" {
 
 // Opens a hole in a window that's large enough to measure things in.
 fn open_large(number: HoleNumber) -> BrowserTab {
-  tab = open_game()
-  tab.click("Holes")
-  tab.click("{number}. {hole(number).name}")
+  tab = open_hole(number)
   tab.resize(1280, 800)
   wait(400ms)
   tab
@@ -53,16 +51,11 @@ fn correlation(xs: [F64], ys: [F64]) -> F64 {
 
 test "a spring's waves are drawn where they are at that moment" {
   set_time_limit(120s)
-  tab = open_game()
-  tab.click("Holes")
-  tab.click("4. The Spring")
+  tab = open_hole(4)
   camera = camera_of(tab, 4)
   wait(2400ms)
   spots = List.filled_by(40, i => Spot { x: 8.5, y: 0.6 } + heading(-100.0) * (0.8 + F64(i) * 0.08))
-  shown = spots.map(spot => {
-    pixel = camera.project_flat(spot)
-    F64(tab.color_at(css("#pond"), pixel.x, pixel.y).g)
-  })
+  shown = spots.map(spot => F64(pond_color(tab, camera.project_flat(spot)).g))
 
   // This finds the moment whose water best fits the picture, which is brighter where the water
   // falls away from the camera.
@@ -79,8 +72,7 @@ test "a spring's waves are drawn where they are at that moment" {
 
 // Water is mostly blue, and wood, stone and leaves aren't.
 fn is_solid_at(tab: BrowserTab, camera: Camera, point: Point) -> Bool {
-  pixel = camera.project(point)
-  color = tab.color_at(css("#pond"), pixel.x, pixel.y)
+  color = pond_color(tab, camera.project(point))
   color.b < color.r + 25
 }
 
@@ -124,8 +116,7 @@ fn dots_of(number: HoleNumber, launch: Launch) -> List<Point> {
 
 // A dot is white, gold or coral, and all of those have full red.
 fn is_bright_at(tab: BrowserTab, camera: Camera, point: Point) -> Bool {
-  pixel = camera.project(point)
-  tab.color_at(css("#pond"), pixel.x, pixel.y).r > 225
+  pond_color(tab, camera.project(point)).r > 225
 }
 
 test "the rock dims the part of the caddie's line that passes behind it" {
@@ -151,7 +142,7 @@ test "the dotted line is dim just where a rock is between it and the eye" {
 
   // These pass behind a rock and in front of one, as seen from the side and from the tee. On a
   // smaller screen, each dot's dark rim would lie over its neighbor.
-  (number, aim, size, goes_behind): (HoleNumber, launch.Aim, (Int, Int), Bool) = each(
+  (number, aim, size, goes_behind): (HoleNumber, Aim, (Int, Int), Bool) = each(
     (5, -90, (1280, 800), true),
     (5, 90, (1280, 800), false),
     (5, -90, (900, 1400), false),
@@ -159,11 +150,12 @@ test "the dotted line is dim just where a rock is between it and the eye" {
   )
   tab = open_large(number)
   tab.resize(size.0, size.1)
-  set_launch(tab, aim, 5, 160, 4000)
+  launch = Launch { aim, loft: 5, speed: 160, spin: 4000 }
+  set_launch(tab, launch)
   wait(200ms)
   camera = camera_of(tab, number)
   var hidden = 0
-  for dot in dots_of(number, Launch { aim, loft: 5, speed: 160, spin: 4000 }) {
+  for dot in dots_of(number, launch) {
     // A dot at a rock's very edge may go either way.
     around = [camera.right().at_height(0.0), Point { z: 1.0 }].flat_map(way => [
       dot + way * 0.25,
@@ -188,7 +180,7 @@ test "a rock hides the track of a ball that has gone behind it" {
   shot = Shot.played(hole(5).layout, hole(5).pond(), hole(5).tip.launch, 400)
   pixel = camera_of(tab, 5).project(shot.place_at(shot.contacts()[1].time + 150) + Point { z: 0.1 })
   wait(200ms)
-  stone = tab.color_at(css("#pond"), pixel.x, pixel.y)
+  stone = pond_color(tab, pixel)
   wait(2s)
-  expect tab.color_at(css("#pond"), pixel.x, pixel.y) == stone
+  expect pond_color(tab, pixel) == stone
 }

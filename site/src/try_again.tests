@@ -1,20 +1,17 @@
 // Trying a shot again, through the page.
 import test_tabs { BrowserTab, TestColor, css, wait }
 import ./course { hole }
-import ./draw/camera { Camera }
 import ./launch { Launch }
-import ./launches { ace }
-import ./playing { hit, open_hole, result, set_launch, settings, skip_count }
+import ./launches { ace, bad_on_third, good_on_third }
+import ./playing {
+  choose_hole, colors_at, hit, open_hole, result, set_launch, settings, skip_count,
+}
 import ./shot { Shot }
 import ./vector { Point }
 
 with test_tabs
 
-// On the third hole, the good launch needs a wave to clear the log, and the bad one misses anyway.
-const good = Launch { aim: -60, loft: 10, speed: 150, spin: 5000 }
-const bad = Launch { ..good, aim: 60 }
-
-// On the sixth, this needs an earlier ball's wave.
+// On the sixth hole, this needs an earlier ball's wave.
 const second_ball = Launch { aim: 40, loft: 10, speed: 155, spin: 5000 }
 
 fn is_waiting(tab: BrowserTab) -> Bool {
@@ -34,28 +31,19 @@ fn replay_table(tab: BrowserTab) -> List<Text> {
   figures
 }
 
-// The third hole's picture at these places, in the next frame.
-fn colors_at(tab: BrowserTab, points: [Point]) -> List<TestColor> {
-  wait(200ms)
-  box = tab.bounding_box(css("#pond"))
-  camera = Camera.framing(hole(3).layout, box.width, box.height)
-  pixels = points.map(point => camera.project(point))
-  pixels.map(pixel => tab.color_at(css("#pond"), pixel.x, pixel.y))
-}
-
 // These cross the pebble's rings, and the water where the bad launch sinks.
 fn water_colors(tab: BrowserTab) -> List<TestColor> {
-  colors_at(tab, List.filled_by(12, i => Point { x: 4.5 + F64(i) * 0.4, y: 0.5 - F64(i) * 0.2 }))
+  colors_at(tab, 3, List.filled_by(12, i => Point { x: 4.5 + F64(i) * 0.4, y: 0.5 - F64(i) * 0.2 }))
 }
 
 // Throws a pebble on the third hole, and hits the bad launch 1.8 seconds later. This returns the
 // water and the gauge as they were at the swing.
 fn miss_on_a_wave(tab: BrowserTab) -> (List<TestColor>, List<Text>) {
-  set_launch(tab, bad.aim, bad.loft, bad.speed, bad.spin)
+  set_launch(tab, bad_on_third)
   tab.click("Throw pebble")
   wait(1600ms)
   at_swing = (water_colors(tab), tab.texts(css(".gauge dd")))
-  expect headline(tab, bad) == "Hit the log" and skip_count(tab) == "1 skip, 2 needed"
+  expect headline(tab, bad_on_third) == "Hit the log" and skip_count(tab) == "1 skip, 2 needed"
   wait(10s)
   at_swing
 }
@@ -75,11 +63,11 @@ test "a shot is tried again on the same wave, and then with a better launch" {
   wait(5s)
   expect water_colors(tab) == rings and tab.texts(css(".gauge dd")) == gauge
 
-  expect headline(tab, bad) == "Hit the log" and replay_table(tab) == figures
+  expect headline(tab, bad_on_third) == "Hit the log" and replay_table(tab) == figures
   tab.click("Try again")
-  tab.type("Aim", "{good.aim}")
+  tab.type("Aim", "{good_on_third.aim}")
   shown = tab.texts(css(".gauge dd"))
-  expect headline(tab, good) == "On the green, with 2 skips!"
+  expect headline(tab, good_on_third) == "On the green, with 2 skips!"
   expect shown != gauge and replay_table(tab)[2..5] == shown
 }
 
@@ -91,7 +79,7 @@ test "once the water runs, the wave goes by, and there's no shot to take back" {
   tab.click("Let it run")
   wait(10s)
   tab.press("t")
-  expect not is_waiting(tab) and headline(tab, good) == "Hit the log"
+  expect not is_waiting(tab) and headline(tab, good_on_third) == "Hit the log"
 }
 
 test "the water waits through a swing that's called off, a panel and a long hold" {
@@ -157,7 +145,7 @@ test "a pebble that was in the air hangs there, and lands once the water runs" {
   tab.set_frame_rate(10)
   tab.press("p")
   wait(300ms)
-  expect headline(tab, good) == "Hit the log"
+  expect headline(tab, good_on_third) == "Hit the log"
 
   // This is where the pebble is after 0.3 of its 0.7 seconds. A later one doesn't take its place.
   (place, stone) = (Point { x: 2.786, y: 0.557, z: 1.331 }, 0xd8 + 0xd2 + 0xc4)
@@ -167,10 +155,10 @@ test "a pebble that was in the air hangs there, and lands once the water runs" {
   expect tab.is_disabled("Throw pebble")
   tab.press("p")
   wait(2s)
-  expect is_waiting(tab) and colors_at(tab, [place]).sum(it => it.r + it.g + it.b) == stone
+  expect is_waiting(tab) and colors_at(tab, 3, [place]).sum(it => it.r + it.g + it.b) == stone
   tab.click("Let it run")
   wait(1500ms)
-  expect headline(tab, good) == "On the green, with 2 skips!"
+  expect headline(tab, good_on_third) == "On the green, with 2 skips!"
 }
 
 test "T needs a ball that has stopped, later pebbles go, and a new one starts the water" {
@@ -178,7 +166,7 @@ test "T needs a ball that has stopped, later pebbles go, and a new one starts th
   tab = open_hole(3)
   tab.press("t")
   expect not is_waiting(tab)
-  hit(tab, good)
+  hit(tab, good_on_third)
   wait(400ms)
   tab.press("t")
   expect not is_waiting(tab) and not tab.is_visible("Try again") and result(tab)[0] == "Hit the log"
@@ -186,18 +174,18 @@ test "T needs a ball that has stopped, later pebbles go, and a new one starts th
   tab.click("Throw pebble")
   wait(1800ms)
   tab.click("Try again")
-  expect headline(tab, good) == "Hit the log"
+  expect headline(tab, good_on_third) == "Hit the log"
   tab.click("Try again")
   tab.click("Throw pebble")
   expect not is_waiting(tab)
   wait(1800ms)
-  expect headline(tab, good) == "On the green, with 2 skips!"
+  expect headline(tab, good_on_third) == "On the green, with 2 skips!"
 }
 
 test "a T that's held counts once, and one in the replay does nothing" {
   set_time_limit(2m)
   tab = open_hole(3)
-  expect headline(tab, good) == "Hit the log"
+  expect headline(tab, good_on_third) == "Hit the log"
   tab.press("r")
   tab.press("t")
   tab.click("Close")
@@ -207,8 +195,7 @@ test "a T that's held counts once, and one in the replay does nothing" {
   tab.key_up("t")
   expect is_waiting(tab)
 
-  tab.click("Holes")
-  tab.click("3. The Log")
+  choose_hole(tab, 3)
   expect not is_waiting(tab)
 }
 
@@ -222,9 +209,10 @@ test "the caddie and the pebble's target stay as they are now" {
   expect tab.attribute("Caddie", "aria-pressed") == "true" and settings(tab)[0] == "6.0° left"
 
   // The middle of the target is a pale stone.
-  expect colors_at(tab, [Point { x: 6.5, y: 1.0 }]).sum(it => it.r + it.g + it.b) == 230 + 224 + 210
+  expect colors_at(tab, 3, [Point { x: 6.5, y: 1.0 }]).sum(it => it.r + it.g + it.b)
+    == 230 + 224 + 210
   expect tab.texts(css(".call span")) == ["Now!"]
-  tab.type("Aim", "{bad.aim}")
+  tab.type("Aim", "{bad_on_third.aim}")
   expect tab.texts(css(".call span")) == ["Not yet"]
 }
 
