@@ -1,12 +1,11 @@
 import test_tabs { css, wait }
 import ./aiming
-import ./course { hole }
 import ./launch { Launch }
 import ./playing {
   brightness, camera_of, degrees_in, hit, open_game, open_third_on_a_wave, point_to, pond_color,
   result, set_launch, settings, skip_count,
 }
-import ./shot { Shot }
+import ./swings { shot_on }
 import ./vector { Point, Spot }
 
 with test_tabs
@@ -276,7 +275,7 @@ test "the ball is drawn where its shot has it" {
   tab = open_game()
   tab.set_frame_rate(25)
   camera = camera_of(tab, 1)
-  flight = Shot.played(hole(1).layout, hole(1).pond(), Launch {}, 0)
+  flight = shot_on(1, Launch {})
   tab.click("Swing")
 
   // Half a second is 300 ms of flight, give or take a frame. Only the ball itself is pure white.

@@ -1,22 +1,13 @@
-import ./course { HoleNumber, hole, hole_count }
+import ./course { hole, hole_count }
+import ./swings { advised }
 
 test "a player who takes a quarter of a second to let go on the call finishes the last hole" {
-  var play = Play(hole(9))
+  var play = advised(9, 0)
   tip = hole(9).tip
-  play.throw_pebble(tip.pebble)
   while play.now < 6000 and call(play, tip.launch) != :now { play.advance(4) }
 
   // Holding Swing slows the pond to a quarter.
   expect play.would_make(tip.launch, delay: 250 / 4)
-}
-
-// A hole on which the caddie's advice has been followed, after a pause, as far as the swing.
-fn advised(number: HoleNumber, pause: Size) -> Play {
-  var play = Play(hole(number))
-  play.advance(pause)
-  if number is 3 | 5 | 7 | 9 { play.throw_pebble(play.hole.tip.pebble) }
-  if number == 6 { play.swing(play.hole.tip.launch) }
-  play
 }
 
 test "whoever takes 0.15 to 0.4 seconds to answer the first call finishes the hole" {

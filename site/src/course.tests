@@ -5,6 +5,7 @@ import ./layout {
 import ./outcome
 import ./play { Play }
 import ./shot { Shot }
+import ./swings { advised, opener_on, shot_on }
 import ./vector { Point }
 
 // The longest time for which a swing would finish the hole, in the next five seconds.
@@ -22,14 +23,8 @@ fn longest_window(take play: Play) -> Int {
 test "the caddie's tip gives a fair chance on every hole, whenever it's followed" {
   set_time_limit(120s)
   number = each(1..=hole_count)
-  var play = Play(hole(number))
-  play.advance(each(0, 1300, 61_700))
-  if number is 3 | 5 | 7 | 9 { play.throw_pebble(play.hole.tip.pebble) }
-  if number == 6 {
-    play.swing(play.hole.tip.launch)
-    play.advance(1500)
-  }
-
+  var play = advised(number, each(0, 1300, 61_700))
+  if opener_on(number) == :ball { play.advance(1500) }
   expect longest_window(play) >= 200
 }
 
@@ -158,6 +153,6 @@ test "the nearest that a ball comes to flying to the green is a clear miss" {
 }
 
 test "a first swing with the usual launch skips, but falls short" {
-  shot = Shot.played(hole(1).layout, hole(1).pond(), Launch {}, 0)
+  shot = shot_on(1, Launch {})
   expect shot.skips() >= 5 and shot.ending == :sank
 }

@@ -5,7 +5,9 @@ import ./course { HoleNumber, hole }
 import ./draw/camera { Camera }
 import ./launch { Launch }
 import ./launches { bad_on_third }
-import ./playing { camera_of, choose_hole, hit, open_hole, open_round, pick_up_button, result }
+import ./playing {
+  camera_of, choose_hole, hit, open_hole, open_round, pick_up_button, result, take_advice,
+}
 import ./vector
 
 with test_tabs
@@ -166,9 +168,7 @@ test "a finishing shot's three buttons cover nothing, before or after the report
   number: HoleNumber = each(1..10)
   tab = open_hole(number)
   tab.set_reduced_motion(true)
-  tab.click("Caddie")
-  if number is 3 | 5 | 7 | 9 { tab.press("p") }
-  if number == 6 { tab.click("Swing") }
+  take_advice(tab, number)
   tab.set_frame_rate(10)
   expect becomes_true(10s, () => tab.is_visible("Now!"))
   tab.click("Swing")

@@ -8,6 +8,7 @@ import ./outcome
 import ./play { Play }
 import ./playing { closeup_color, hit, open_hole, result, skip_count, wood }
 import ./shot { Shot }
+import ./swings { shot_on }
 import ./vector { Point, Spot, heading }
 import ./words
 
@@ -42,18 +43,10 @@ fn expect_solid(shot: Shot) {
   }
 }
 
-fn shot_at(number: HoleNumber, time: Size, launch: Launch, has_pebble: Bool = false) -> Shot {
-  var play = Play(hole(number))
-  if has_pebble { play.throw_pebble(play.hole.tip.pebble) }
-  play.advance(time)
-  play.swing(launch)
-  play.shot else panic("the ball was hit")
-}
-
 test "a ball that clips a rock's top, or goes between two, sinks in open water" {
   shot = each(
-    shot_at(8, 2100, Launch { aim: 125, loft: 35, speed: 175, spin: 2000 }),
-    shot_at(8, 700, Launch { aim: -90, loft: 35, speed: 190, spin: 2000 }),
+    shot_on(8, Launch { aim: 125, loft: 35, speed: 175, spin: 2000 }, time: 2100),
+    shot_on(8, Launch { aim: -90, loft: 35, speed: 190, spin: 2000 }, time: 700),
   )
   expect words.headline(shot, :sank) == "Hit the rock" and shot.skips() == 1
   expect shot.ending == :sank and shot.layout.is_open_water(shot.last_place().spot())

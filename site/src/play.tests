@@ -1,4 +1,5 @@
 import ./course { hole }
+import ./swings { hole_after }
 
 const open_water = Spot { x: 6.5, y: 0.5 }
 
@@ -87,24 +88,16 @@ test "the spring is still there for a second ball" {
   expect play.pond.surface(play.now) == hole(4).pond().surface(play.now)
 }
 
-fn after_pebble(number: course.HoleNumber, target: Spot, pause: Size, launch: Launch) -> Play {
-  var play = Play(hole(number))
-  play.throw_pebble(target)
-  play.advance(pause)
-  play.swing(launch)
-  play.advance(9000)
-  play
-}
-
 test "a ball that's too slow to skip sinks, however low its last hop was" {
   launch = Launch { aim: 45, loft: 45, speed: 129, spin: 1000 }
-  play = after_pebble(2, Spot { x: 18.0, y: 0.5 }, 1000, launch)
+  play = hole_after(2, launch, time: 1000, pebble: Spot { x: 18.0, y: 0.5 })
   expect play.outcome() == some(:sank) and play.shot?.contacts().last()?.verdict() == :too_slow
 }
 
 test "a low hop over a wave ends in a skip that counts" {
   launch = Launch { aim: -15, loft: 45, speed: 154, spin: 3000 }
-  expect after_pebble(1, Spot { x: 9.0, y: -0.5 }, 2600, launch).outcome() is some(:made(_))
+  expect hole_after(1, launch, time: 2600, pebble: Spot { x: 9.0, y: -0.5 }).outcome()
+    is some(:made(_))
 }
 
 test "a shot that's taken back finds its waves again, long after they've died and been dropped" {

@@ -4,6 +4,7 @@ import ./course { HoleNumber, hole }
 import ./draw/camera { Camera, Pixel }
 import ./launch { Launch }
 import ./launches { good_on_third }
+import ./swings { opener_on }
 import ./vector { Point, Spot }
 
 // A small window and few frames keep the tests quick. Neither changes what a shot does.
@@ -60,6 +61,19 @@ pub fn set_launch(tab: BrowserTab, launch: Launch) {
 pub fn hit(tab: BrowserTab, launch: Launch) {
   set_launch(tab, launch)
   tab.click("Swing")
+}
+
+// Calls the caddie, and makes the wave that the advice asks for.
+pub fn take_advice(tab: BrowserTab, number: HoleNumber) {
+  tab.click("Caddie")
+  match opener_on(number) {
+    some(:pebble) => tab.click("Throw pebble")
+    some(:ball) => {
+      tab.press("space")
+      expect result(tab)[0] == "Hit the log"
+    }
+    none => {}
+  }
 }
 
 pub fn settings(tab: BrowserTab) -> List<Text> { tab.texts(css(".slider b")) }

@@ -1,8 +1,9 @@
-import ./course { HoleNumber, hole }
+import ./course { HoleNumber }
 import ./launch { Launch }
+import ./swings { shot_on }
 
 test "the replay comes to rest on every contact, in order" (number: HoleNumber, launch: Launch) {
-  shot = Shot.played(hole(number).layout, hole(number).pond(), launch, 0)
+  shot = shot_on(number, launch)
   var rests = List<Time>()
   for frame in 0..=last_frame(shot) {
     if frame % frames_per_contact == 60 { rests.push(time_at(shot, frame)) }

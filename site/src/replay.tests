@@ -4,6 +4,7 @@ import ./launch { Launch }
 import ./launches { good_on_third, sinker }
 import ./layout { Obstacle }
 import ./play { Play }
+import ./swings { shot_on }
 import ./vector { Point, Spot, heading }
 import ./playing {
   closeup_color, column, degrees_in, hit, leaves, open_game, open_hole, open_third_on_a_wave,
@@ -157,7 +158,7 @@ test "the replay shows water where the ball had water, and grass where it had gr
     Launch { aim: -150, speed: 150 },
     Launch {},
   )
-  shot = Shot.played(hole(1).layout, hole(1).pond(), launch, 0)
+  shot = shot_on(1, launch)
   tab = replay_of(launch)
   tab.click("Contact {shot.contacts().size}")
   wait(200ms)
@@ -209,7 +210,7 @@ test "any shot's replay has each contact once, and any knock in its place among 
   launch: Launch,
 ) {
   set_time_limit(120s)
-  shot = Shot.played(hole(number).layout, hole(number).pond(), launch, 0)
+  shot = shot_on(number, launch)
 
   // Within a millisecond, a ball meets an obstacle before it meets the water.
   var happened = List<Text>()
@@ -231,7 +232,7 @@ test "any shot's replay has each contact once, and any knock in its place among 
 
 test "a knock comes before a contact in the same millisecond" {
   launch = Launch { aim: -20, loft: 74, speed: 153, spin: 4300 }
-  shot = Shot.played(hole(3).layout, hole(3).pond(), launch, 0)
+  shot = shot_on(3, launch)
   expect shot.knock?.time == shot.contacts()[0].time
   expect lines_of(shot).map(line => line.result) == ["Hit the log", "Sank: too slow"]
   expect words.whole_reason(shot).starts_with("That knocked it down. It was down to")
@@ -307,7 +308,7 @@ test "the close-up has an obstacle just where the hole has one" {
     (3, good_on_third, 0),
     (5, Launch { aim: -100, speed: 140 }, 1),
   )
-  shot = Shot.played(hole(number).layout, hole(number).pond(), launch, 0)
+  shot = shot_on(number, launch)
   tab = replay_of(launch, on_hole: number)
   tab.resize(390, 800)
   tab.click("Contact {index + 1}")
@@ -399,7 +400,7 @@ test "the ball comes into the close-up with no label over it" {
   wait(200ms)
 
   // All of the ball is pale, and a label has a dark outline.
-  shot = Shot.played(hole(1).layout, hole(1).pond(), Launch { loft: 0, speed: 180 }, 0)
+  shot = shot_on(1, Launch { loft: 0, speed: 180 })
   ball = shot.place_at(reel.time_at(shot, 1)) - shot.contacts()[0].place
   for turn in 0..24 {
     out = heading(F64(turn) * 15.0) * 0.08

@@ -1,20 +1,14 @@
 // Whole holes, played through the page as someone would who followed the caddie.
 import test_tabs { BrowserTab, becomes_true, css, wait }
-import ./course { hole, hole_count }
-import ./playing { open_game, open_hole, result }
+import ./course { HoleNumber, hole, hole_count }
+import ./playing { open_game, open_hole, result, take_advice }
 
 with test_tabs
 
 fn call(tab: BrowserTab) -> Text { tab.texts(css(".call")).join("") }
 
-fn follow_caddie(tab: BrowserTab, number: Int) {
-  tab.click("Caddie")
-  if number is 3 | 5 | 7 | 9 { tab.click("Throw pebble") }
-  if number == 6 {
-    tab.press("space")
-    expect result(tab)[0] == "Hit the log"
-  }
-
+fn follow_caddie(tab: BrowserTab, number: HoleNumber) {
+  take_advice(tab, number)
   expect becomes_true(8s, () => call(tab) is "Get ready…" | "Now!")
   tab.key_down("space")
   expect becomes_true(8s, () => call(tab) == "Now!")

@@ -1,6 +1,7 @@
 import ./course { HoleNumber, hole }
 import ./outcome
 import ./play { Play }
+import ./swings { shot_on }
 import ./vector { Spot }
 import ./water { Ripple, Splash }
 
@@ -122,15 +123,6 @@ test "the forecast ends just after the second contact, or at an obstacle" {
   expect blocked.knock?.time == blocked.end()
 }
 
-// A pebble is thrown into a fresh pond, and the swing comes at `time`.
-fn shot_after_pebble(number: HoleNumber, pebble: Spot, time: Size, launch: Launch) -> Shot {
-  var play = Play(hole(number))
-  play.throw_pebble(pebble)
-  play.advance(time)
-  play.swing(launch)
-  play.shot else panic("the ball was hit")
-}
-
 fn height_over_water(shot: Shot, time: Time) -> F64 {
   place = shot.place_at(time)
   place.z - shot.wake.pond.surface(time).at(place.spot()).height
@@ -138,7 +130,7 @@ fn height_over_water(shot: Shot, time: Time) -> F64 {
 
 test "a hop of under a centimeter earns a skip" {
   launch = Launch { aim: 65, loft: 30, speed: 137, spin: 1500 }
-  shot = shot_after_pebble(2, Spot { x: 11.5, y: -3.5 }, 3500, launch)
+  shot = shot_on(2, launch, time: 3500, pebble: Spot { x: 11.5, y: -3.5 })
   expect shot.ending == :holed and shot.skips() == 7
 
   var low_hops = 0
@@ -168,13 +160,13 @@ fn longest_ride(shot: Shot) -> Int {
 
 test "a ball that skims a wave leaves the water after each skip" {
   (pebble, launch) = (Spot { x: 16.0, y: -2.0 }, Launch { loft: 10, speed: 130, spin: 1000 })
-  shot = shot_after_pebble(1, pebble, 1600, launch)
+  shot = shot_on(1, launch, time: 1600, pebble: pebble)
   expect longest_ride(shot) <= 20
   expect shot.ending == :sank and shot.skips() == 10
 
   // Few shots are caught up by a wave, so this meets every part of one.
   for time in 700..5000 by 20 {
-    expect longest_ride(shot_after_pebble(1, pebble, time, launch)) <= 20
+    expect longest_ride(shot_on(1, launch, time: time, pebble: pebble)) <= 20
   }
 }
 

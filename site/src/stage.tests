@@ -4,6 +4,7 @@ import ./course { HoleNumber, hole }
 import ./launch { Aim, Launch }
 import ./playing { camera_of, open_hole, pond_color, set_launch }
 import ./shot { Shot }
+import ./swings { shot_on }
 import ./vector { Point, heading }
 
 with test_tabs
@@ -177,7 +178,7 @@ test "a rock hides the track of a ball that has gone behind it" {
   tab = open_large(5)
   tab.click("Caddie")
   tab.click("Swing")
-  shot = Shot.played(hole(5).layout, hole(5).pond(), hole(5).tip.launch, 400)
+  shot = shot_on(5, hole(5).tip.launch, time: 400)
   pixel = camera_of(tab, 5).project(shot.place_at(shot.contacts()[1].time + 150) + Point { z: 0.1 })
   wait(200ms)
   stone = pond_color(tab, pixel)

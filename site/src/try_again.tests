@@ -6,7 +6,7 @@ import ./launches { ace, bad_on_third, good_on_third }
 import ./playing {
   choose_hole, colors_at, hit, open_hole, result, set_launch, settings, skip_count,
 }
-import ./shot { Shot }
+import ./swings { shot_on }
 import ./vector { Point }
 
 with test_tabs
@@ -119,7 +119,7 @@ test "the wave of the ball before is still there" {
   hit(tab, second_ball)
 
   // This is 2.6 seconds on the pond's clock, which runs at 0.6 until the last contact.
-  slow = Shot.played(hole(6).layout, hole(6).pond(), second_ball, 0).end()
+  slow = shot_on(6, second_ball).end()
   wait(Duration.from_ms(slow * 10 / 6 + 2600 - slow))
   expect tab.is_visible("Hit the log")
   tab.set_frame_rate(5)

@@ -1,7 +1,7 @@
 import ../course { HoleNumber, hole }
 import ../launch { Launch }
-import ../play { Play }
 import ../reel
+import ../swings { shot_on }
 import ../vector { velocity }
 import ../water { Water }
 
@@ -26,7 +26,7 @@ test "whatever knocked a ball into the water is in its last close-up, where they
   launch: Launch,
 ) {
   set_time_limit(120s)
-  shot = Shot.played(hole(number).layout, hole(number).pond(), launch, 0)
+  shot = shot_on(number, launch)
   knock = shot.knock else return
   for (width, height) in canvases {
     slice = Slice.of(shot, shot.contacts().size - 1, width, height)
@@ -62,10 +62,7 @@ test "every label is in the picture, and clear of the ball and of the others" (
   delay: Tenths,
 ) {
   set_time_limit(120s)
-  var play = Play(hole(number))
-  play.throw_pebble(hole(number).tip.pebble)
-  play.advance(delay * 100)
-  shot = Shot.played(play.hole.layout, play.pond, launch, play.now)
+  shot = shot_on(number, launch, time: delay * 100, pebble: hole(number).tip.pebble)
   for (width, height) in canvases {
     for index in 0..shot.contacts().size {
       expect_labels_clear(shot, index, Slice.of(shot, index, width, height))
@@ -74,7 +71,7 @@ test "every label is in the picture, and clear of the ball and of the others" (
 }
 
 test "the close-up of a ball that was just too slow says so" {
-  shot = Shot.played(hole(1).layout, hole(1).pond(), Launch {}, 300)
+  shot = shot_on(1, Launch {}, time: 300)
   expect Slice.of(shot, 6, 814.0, 216.0).labels(shot).2.text == "5.49 m/s, on a ramp of 0.0°"
 }
 
