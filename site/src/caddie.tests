@@ -1,4 +1,6 @@
-import ./course { hole, hole_count }
+import test_tabs { BrowserTab, becomes_true, css, wait }
+import ./course { HoleNumber, hole, hole_count }
+import ./playing { open_game, open_hole, result, take_advice }
 import ./swings { advised }
 
 test "a player who takes a quarter of a second to let go on the call finishes the last hole" {
@@ -56,4 +58,38 @@ test "while the water waits, the caddie calls just the swings that finish the ho
   }
 
   expect calls.has(:now) and calls.has(:wait)
+}
+
+fn call_shown(tab: BrowserTab) -> Text { tab.texts(css(".call")).join("") }
+
+fn follow_caddie(tab: BrowserTab, number: HoleNumber) {
+  take_advice(tab, number)
+  expect becomes_true(8s, () => call_shown(tab) is "Get ready…" | "Now!")
+  tab.key_down("space")
+  expect becomes_true(8s, () => call_shown(tab) == "Now!")
+
+  // Nobody lets go at once.
+  wait(200ms)
+  tab.key_up("space")
+}
+
+test "someone who follows the caddie finishes all nine holes" with test_tabs {
+  set_time_limit(4m)
+  tab = open_game()
+  for number in 1..=hole_count {
+    expect tab.texts(css(".hole h2")) == ["{number}. {hole(number).name}"] and call_shown(tab) == ""
+    follow_caddie(tab, number)
+    expect result(tab)[0].ends_with("skips!")
+    tab.click(if number < hole_count { "Next hole" } else { "See your card" })
+  }
+
+  expect tab.is_visible("You've crossed all nine!")
+}
+
+test "the caddie never calls a swing at the log on flat water" with test_tabs {
+  tab = open_hole(3)
+  tab.press("c")
+  expect not becomes_true(3s, () => call_shown(tab) != "Not yet")
+  tab.press("space")
+  expect result(tab)[0] == "Hit the log"
 }

@@ -3,7 +3,9 @@ import ./course { hole }
 import ./launch { Launch }
 import ./launches { good_on_third }
 import ./play { Play }
-import ./playing { degrees_in, open_game, open_hole, result, set_launch, water_level }
+import ./playing {
+  degrees_in, open_game, open_hole, open_third_on_a_wave, result, set_launch, water_level,
+}
 import ./vector { heading }
 
 with test_tabs
@@ -52,4 +54,22 @@ test "an angle that's just too steep doesn't read as its limit, in the gauge or 
   _ = result(tab)
   tab.click("Replay")
   expect tab.texts(css("tbody td"))[3..] == ["16.6003°", "16.6000°", "Sank: too steep"]
+}
+
+test "the gauge gives the first contact's angle and limit, and warns when it's too steep" {
+  tab = open_game()
+
+  // From 0.5 m up, a level ball at 10 m/s comes down at about 17.3 degrees with little backspin.
+  set_launch(tab, Launch { aim: 0, loft: 0, speed: 100, spin: 1000 })
+  [ramp, angle, limit] = tab.texts(css(".gauge dd")) else panic("the gauge has three figures")
+  expect ["0.0°", "+0.1°", "−0.1°", "+0.2°", "−0.2°"].has(ramp) and angle.starts_with("17.")
+  expect limit == "15.0°" and tab.count(css(".gauge .bad")) == 1
+  tab.type("Backspin", "4000")
+  expect tab.texts(css(".gauge dd"))[2] == "21.0°" and tab.count(css(".gauge .bad")) == 0
+}
+
+test "the gauge's angle takes in the ramp of a passing wave" {
+  tab = open_third_on_a_wave()
+  figures = tab.texts(css(".gauge dd")).map(figure => degrees_in(figure))
+  expect figures[0] > 5.0 and (figures[1] - figures[0]).is_near(10.7, 0.4)
 }

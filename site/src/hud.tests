@@ -6,7 +6,8 @@ import ./draw/camera { Camera }
 import ./launch { Launch }
 import ./launches { bad_on_third }
 import ./playing {
-  camera_of, choose_hole, hit, open_hole, open_round, pick_up_button, result, take_advice,
+  camera_of, choose_hole, hit, open_game, open_hole, open_round, pick_up_button, result,
+  take_advice,
 }
 import ./vector
 
@@ -285,4 +286,25 @@ test "the lesson, the advice and a report's sentence are a press away when they'
     "You scored 8, the limit, after 1 swing, 2 for the caddie and 0 putts.",
     "Sank after 7 skips",
   ]
+}
+
+test "the controls fit on a phone, either way up" {
+  tab = open_game()
+  for (width, height) in [(360, 700), (780, 360)] {
+    tab.resize(width, height)
+    swing = tab.bounding_box("Swing")
+    expect not tab.overflows_horizontally(css("html"))
+    expect swing.x + swing.width <= F64(width) and swing.y + swing.height <= F64(height)
+  }
+}
+
+test "the report shrinks to its buttons once the next shot is being set up" {
+  tab = open_game()
+  tab.click("Swing")
+
+  // A change while the ball is out mustn't hide that ball's report.
+  tab.press("up")
+  expect result(tab)[0] == "Sank after 7 skips"
+  tab.press("up")
+  expect not tab.is_visible("Sank after 7 skips") and tab.is_visible("Replay")
 }

@@ -6,7 +6,9 @@ import ./course { HoleNumber, hole }
 import ./draw/camera { Pixel }
 import ./launch { Launch }
 import ./launches { good_on_third }
-import ./playing { camera_of, is_target_at, open_hole, result, set_launch, settings }
+import ./playing {
+  brightness, camera_of, is_target_at, open_game, open_hole, point_to, result, set_launch, settings,
+}
 import ./vector { Spot, heading }
 
 with test_tabs
@@ -83,4 +85,83 @@ test "any drag moves just one marker: the target if it's in reach and nearest, a
     expect is_target_at(tab, end) == takes_target
     expect tab.value("Aim") == if takes_target { "{launch.aim}" } else { "150" }
   }
+}
+
+test "dragging on the water aims, and moving without a press doesn't" {
+  tab = open_game()
+  point_to(tab, Spot { x: 6.0, y: -1.0 })
+  expect settings(tab)[0] == "straight"
+  tab.pointer_down()
+  expect settings(tab)[0] == "9.5° right"
+  point_to(tab, Spot { x: 7.0, y: 1.0 })
+  tab.pointer_up()
+  point_to(tab, Spot { x: 5.0 })
+  expect settings(tab)[0] == "8.1° left" and 70 < (tab.value("Loft").to_int() else 0) < 80
+}
+
+test "a pebble's waves spread from where its target was dragged" {
+  set_time_limit(120s)
+  tab = open_game()
+  point_to(tab, Spot { x: 8.0, y: -2.0 })
+  tab.pointer_down()
+  point_to(tab, Spot { x: 14.0, y: -3.0 })
+  point_to(tab, Spot { x: 14.0, y: -8.0 })
+  tab.pointer_up()
+  expect settings(tab)[0] == "straight"
+
+  (near, far) = (Spot { x: 12.5, y: -3.0 }, Spot { x: 8.0, y: -3.5 })
+  (near_calm, far_calm) = (brightness(tab, near), brightness(tab, far))
+  tab.press("p")
+  expect tab.is_disabled("Throw pebble")
+  var near_change = 0, far_change = 0
+  for _ in 0..15 {
+    wait(200ms)
+    near_change = max(near_change, (brightness(tab, near) - near_calm).abs())
+    far_change = max(far_change, (brightness(tab, far) - far_calm).abs())
+  }
+
+  expect near_change > 100 and far_change < 40 and tab.is_enabled("Throw pebble")
+}
+
+test "at 780x360, the ring and the pebble's target can be dragged while a report shows" {
+  set_time_limit(120s)
+  tab = open_game()
+  tab.resize(780, 360)
+  tab.click("Swing")
+  expect result(tab)[0] == "Sank after 7 skips"
+
+  // The middle of the target is a pale stone.
+  moved = Spot { x: 11.0, y: -2.0 }
+  point_to(tab, Spot { x: 8.0, y: -2.0 })
+  tab.pointer_down()
+  point_to(tab, moved)
+  tab.pointer_up()
+  wait(200ms)
+  expect brightness(tab, moved) == 230 + 224 + 210 and tab.is_visible("Sank after 7 skips")
+
+  point_to(tab, aiming.landing(Launch {}))
+  tab.pointer_down()
+  point_to(tab, Spot { x: 7.0, y: 1.0 })
+  expect settings(tab)[0] == "8.1° left"
+}
+
+test "a second finger doesn't take over the aim" {
+  tab = open_game(has_touch: true)
+  first = camera_of(tab, 1).project_flat(Spot { x: 5.0, y: 1.0 })
+  second = camera_of(tab, 1).project_flat(Spot { x: 12.0, y: -2.0 })
+  tab.finger_down(css("#pond"), first.x, first.y)
+  tab.finger_down(css("#pond"), second.x, second.y, finger: 2)
+  tab.finger_move(css("#pond"), second.x + 20.0, second.y, finger: 2)
+  expect settings(tab)[0] == "11.3° left"
+}
+
+test "a panel that opens in the middle of a drag ends the drag" {
+  tab = open_game()
+  point_to(tab, Spot { x: 6.0, y: -1.0 })
+  tab.pointer_down()
+  tab.press("?")
+  tab.pointer_up()
+  tab.press("escape")
+  point_to(tab, Spot { x: 7.0, y: 1.0 })
+  expect settings(tab)[0] == "9.5° right"
 }

@@ -2,7 +2,7 @@
 import test_tabs { BrowserTab, TestColor, css, wait }
 import ./course { HoleNumber, hole }
 import ./launch { Aim, Launch }
-import ./playing { camera_of, open_hole, pond_color, set_launch }
+import ./playing { brightness, camera_of, open_game, open_hole, pond_color, set_launch }
 import ./shot { Shot }
 import ./swings { shot_on }
 import ./vector { Point, heading }
@@ -184,4 +184,36 @@ test "a rock hides the track of a ball that has gone behind it" {
   stone = pond_color(tab, pixel)
   wait(2s)
   expect pond_color(tab, pixel) == stone
+}
+
+test "a wave is drawn where it is at that moment" {
+  set_time_limit(120s)
+  tab = open_game()
+  tab.set_frame_rate(25)
+
+  // These lie between the pebble's target and the tee, clear of the target's label.
+  spots = [1.3, 2.0, 2.7].map(meters => Spot { x: 8.0 - meters, y: -2.0 })
+  calm = spots.map(spot => brightness(tab, spot))
+  tab.press("p")
+
+  // The pebble lands after 0.7 seconds, and in 1.3 more its wave goes 2.4 m. So these places are on
+  // the back of the first crest, on its face, and on water that it hasn't reached.
+  wait(2s)
+  changes = List.filled_by(3, i => brightness(tab, spots[i]) - calm[i])
+  expect changes[0] > 100 and changes[1] < -30 and changes[2].abs() < 20
+}
+
+test "the ball is drawn where its shot has it" {
+  tab = open_game()
+  tab.set_frame_rate(25)
+  camera = camera_of(tab, 1)
+  flight = shot_on(1, Launch {})
+  tab.click("Swing")
+
+  // Half a second is 300 ms of flight, give or take a frame. Only the ball itself is pure white.
+  wait(500ms)
+  expect List.filled_by(13, i => 270 + i * 5).any(time => {
+    color = pond_color(tab, camera.project(flight.place_at(time) + Point { z: 0.1 }))
+    color.r + color.g + color.b == 765
+  })
 }

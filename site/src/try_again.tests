@@ -1,6 +1,5 @@
 // Trying a shot again, through the page.
 import test_tabs { BrowserTab, TestColor, css, wait }
-import ./course { hole }
 import ./launch { Launch }
 import ./launches { ace, bad_on_third, good_on_third }
 import ./playing {

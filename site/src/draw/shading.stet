@@ -1,6 +1,5 @@
 // Colors the pond a pixel at a time, from the same surface that the ball meets.
 import ../layout { Layout }
-import ../vector { Spot }
 import ../water { Surface, Water }
 import ./camera { Camera }
 import ./light { Color, Light }

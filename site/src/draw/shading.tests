@@ -1,4 +1,5 @@
 import ../course { hole }
+import ../vector { Spot }
 import ../water { Pond, Ripple }
 import ./light { light_for }
 

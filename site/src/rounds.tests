@@ -1,6 +1,7 @@
 // Rounds, played through the page.
 import test_tabs { BrowserTab, css, wait }
 import ./course { HoleNumber }
+import ./launch { Launch }
 import ./launches { ace, safe_shot, sinker }
 import ./playing {
   choose_hole, hit, open_game, open_round, pick_up_button, result, skip_count, standing,
