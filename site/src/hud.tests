@@ -1,6 +1,7 @@
-import test_tabs { BrowserTab, css }
+import test_tabs { BrowserTab, css, wait }
 import ./course { hole }
-import ./playing { open_game, open_round, pick_up_button, result }
+import ./launches { good_on_third }
+import ./playing { hit, open_game, open_hole, open_round, pick_up_button, result, set_launch }
 
 with test_tabs
 
@@ -45,4 +46,42 @@ test "the lesson, the advice and a report's sentence are a press away when they'
     "You scored 8, the limit, after 1 swing, 2 for the caddie and 0 putts.",
     "Sank after 7 skips",
   ]
+}
+
+test "a wave waits while the notes are read" {
+  set_time_limit(2m)
+  tab = open_hole(3)
+  tab.resize(568, 320)
+  set_launch(tab, good_on_third)
+  tab.click("Throw pebble")
+  wait(1s)
+  tab.click("Show the lesson")
+  wait(10s)
+  tab.click("Close")
+  wait(800ms)
+  tab.click("Swing")
+  expect result(tab) == ["On the green, with 2 skips!"]
+}
+
+// Which of a report's parts, and of the gauge, can be seen.
+fn parts_shown(tab: BrowserTab) -> List<Text> {
+  parts: List<Text> = ["Hit the log", "Show the whole report", "Try again", "Replay", "Ramp"]
+  parts.filter(part => tab.is_visible(part))
+}
+
+test "a folded report takes the gauge's place, until the next shot is being set up" {
+  set_time_limit(2m)
+  (width, height, is_folded) = each((568, 320, true), (375, 553, true), (1280, 800, false))
+  tab = open_hole(3)
+  tab.resize(width, height)
+  hit(tab, good_on_third)
+  _ = result(tab)
+  if is_folded {
+    expect parts_shown(tab) == ["Hit the log", "Show the whole report", "Try again", "Replay"]
+  } else {
+    expect parts_shown(tab) == ["Hit the log", "Try again", "Replay", "Ramp"]
+  }
+
+  tab.press("up")
+  expect parts_shown(tab) == ["Try again", "Replay", "Ramp"]
 }

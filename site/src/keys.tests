@@ -1,5 +1,6 @@
 import test_tabs { css, wait }
-import ./playing { open_game, result, settings, skip_count }
+import ./playing { camera_of, is_target_at, open_game, open_hole, result, settings, skip_count }
+import ./vector { Spot }
 
 with test_tabs
 
@@ -55,4 +56,20 @@ test "Space swings even on a focused button, Enter presses it, and the help says
     css("dialog"),
     "Outside a dialog Space always swings, and Enter presses the focused button.",
   )
+}
+
+test "the keys step the pebble's target over a log, and stop it at the bank" {
+  set_time_limit(2m)
+  tab = open_hole(3)
+  for (key, presses, reached) in [
+    ("w", 7, Spot { x: 10.0, y: 0.5 }),
+    ("w", 1, Spot { x: 11.0, y: 0.5 }),
+    ("s", 1, Spot { x: 10.0, y: 0.5 }),
+    ("d", 20, Spot { x: 10.0, y: -5.5 }),
+  ] {
+    pixel = camera_of(tab, 3).project_flat(reached)
+    expect not is_target_at(tab, pixel)
+    for _ in 0..presses { tab.press(key) }
+    expect is_target_at(tab, pixel)
+  }
 }

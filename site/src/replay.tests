@@ -60,6 +60,20 @@ test "the replay says why a last contact held, or was too steep" {
   expect steep.is_visible("The last contact was too steep") and column(steep, 5) == ["15.0°"]
 }
 
+test "a ball that bounces on the bank and drops back in is reported as too slow" {
+  set_time_limit(120s)
+  launch = Launch { aim: 55, loft: 60, speed: 140, spin: 3500 }
+  shot = shot_on(1, launch, time: 2400)
+  expect shot.path.any(place => place.z == 0.0 and shot.layout.ground(place.spot()) == :rough)
+
+  tab = open_hole(1)
+  wait(2400ms)
+  hit(tab, launch)
+  expect result(tab) == ["Sank after 5 skips", "It was down to 2.7 m/s, and a skip needs 5.5."]
+  tab.click("Replay")
+  expect column(tab, 2) == ["13.9 m/s", "11.4 m/s", "9.8 m/s", "8.5 m/s", "7.6 m/s", "2.7 m/s"]
+}
+
 test "there's nothing to replay before a shot, or while the ball is out" {
   tab = open_game()
   tab.press("r")

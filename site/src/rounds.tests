@@ -1,11 +1,13 @@
 // Rounds, played through the page.
-import test_tabs { BrowserTab, css, wait }
+import test_tabs { BrowserTab, TestColor, css, wait }
 import ./course { HoleNumber }
 import ./launch { Launch }
 import ./launches { ace, safe_shot, sinker }
 import ./playing {
-  choose_hole, hit, open_game, open_round, pick_up_button, result, skip_count, standing,
+  choose_hole, colors_at, hit, open_game, open_round, pick_up_button, result, set_launch, settings,
+  skip_count, standing,
 }
+import ./vector { Point }
 
 with test_tabs
 
@@ -196,6 +198,58 @@ test "a used free pebble and a paid caddie stand, and the round waits through a 
   tab.press("c")
   tab.press("p")
   expect standing(tab) == "hole 1, par 3: 3, E"
+}
+
+fn ramp(tab: BrowserTab) -> Text { tab.texts(css(".gauge dd"))[0] }
+
+test "a round resumes on a fresh pond, even from practice on the same hole" {
+  set_time_limit(2m)
+  tab = open_round()
+  practice(tab, 1)
+  set_launch(tab, safe_shot)
+  tab.click("Throw pebble")
+  wait(2400ms)
+  expect ramp(tab) == "−2.8°"
+  tab.click("Resume round")
+  expect ramp(tab) == "0.0°"
+  expect standing(tab) == "hole 1, par 3: 0, E" and prices(tab) == ["+2 strokes"]
+}
+
+test "the sliders keep a launch that the caddie set in practice, and the round isn't charged" {
+  set_time_limit(2m)
+  tab = open_round()
+  practice(tab, 1)
+  tab.click("Caddie")
+  tab.click("Resume round")
+  expect settings(tab) == ["5.0° left", "3.0°", "14.5 m/s", "4,000 rpm"]
+  tab.click("Swing")
+  expect result(tab)[..2] == ["Par", "You scored 3, from 1 swing and 2 putts."]
+}
+
+// Presses these in a new round, ending with the hole picked up. This returns the picture where a
+// pebble would be in the air, and then where its rings would be two seconds in.
+fn picture_after(steps: [Str]) -> (List<TestColor>, List<TestColor>) {
+  tab = open_game(browser: steps.join(" "))
+  tab.click("Play a round")
+  for step in steps {
+    if step == "Pick up" { tab.click(pick_up_button) } else { tab.press(step) }
+  }
+
+  // This is where a pebble is after 0.2 of its 0.7 seconds.
+  air = colors_at(tab, 1, [Point { x: 2.286, y: -0.143, z: 1.418 }])
+  wait(1600ms)
+  rings = colors_at(tab, 1, List.filled_by(8, i => Point { x: 7.5 - F64(i) * 0.25, y: -2.0 }))
+  expect standing(tab) == "hole 1, par 3: 8, +5"
+  tab.close()
+  (air, rings)
+}
+
+test "no pebble flies once the hole has been picked up" {
+  set_time_limit(2m)
+  calm = picture_after(["Pick up"])
+  expect picture_after(["Pick up", "p"]) == calm
+  thrown = picture_after(["p", "Pick up"])
+  expect thrown.0 != calm.0 and thrown.1 != calm.1
 }
 
 test "a hole whose last ball is lost is picked up" {
