@@ -53,19 +53,31 @@ pub fn Ball.slide_clear(edit self, layout: Layout, knocked_at: Spot) {
   claim identical(@place.z, old @place.z) and identical(@motion.z, old @motion.z)
 
   solid = layout.solid_at(@place) else return
-  (from, downhill) = (@place.spot(), solid.downhill(@place.spot()))
-
-  // This tries circles that are each 2 mm wider, from straight downhill to 5 degrees more each way.
-  var tries = 0
-  while layout.solid_at(@place) is not none {
-    (circle, turn) = (1 + tries / 72, tries % 72)
-    aside = F64((turn + 1) / 2) * (if turn % 2 == 0 { 5.0 } else { -5.0 })
-    @place = (from + heading(downhill + aside) * (F64(circle) * 0.002)).at_height(@place.z)
-    tries += 1
-  }
-
+  @place = nearest_clear(layout, @place, solid.downhill(@place.spot()))
   away = heading((@place.spot() - knocked_at).degrees())
   @motion = (away * @motion.spot().length()).at_height(@motion.z)
+}
+
+// The search for a clear place goes round circles that are each this many meters wider, and tries
+// a place on each every this many degrees.
+const search_step = 0.002
+const search_turn = 5
+
+// The search ends, since no solid goes on forever: a wide enough circle lies outside them all.
+fn nearest_clear(layout: Layout, ball: Point, downhill: F64) -> Point {
+  claim layout.solid_at(result) is none and identical(result.z, ball.z)
+
+  var circle = 1
+  loop {
+    // This begins straight downhill, and then goes ever farther to the right and the left in turn.
+    for turn in 0..360 / search_turn {
+      aside = F64((turn + 1) / 2 * search_turn) * (if turn % 2 == 0 { 1.0 } else { -1.0 })
+      spot = ball.spot() + heading(downhill + aside) * (F64(circle) * search_step)
+      if layout.solid_at(spot.at_height(ball.z)) is none { return spot.at_height(ball.z) }
+    }
+
+    circle += 1
+  }
 }
 
 // The ball has come down to the grass. It bounces if it fell fast enough, and otherwise it rolls.

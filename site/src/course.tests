@@ -1,7 +1,6 @@
 import random { Rng }
-import ./layout {
-  Obstacle, ball_radius, bough_height, bough_thickness, bough_tip, log_radius, log_top,
-}
+import ./layout { ball_radius }
+import ./obstacle { Obstacle, bough_height, bough_thickness, bough_tip, log_radius, log_top }
 import ./outcome
 import ./play { Play }
 import ./shot { Shot }

@@ -3,7 +3,8 @@ import random { Rng }
 import test_tabs { css, wait }
 import ./course { HoleNumber, hole }
 import ./launch { Launch }
-import ./layout { Layout, Obstacle }
+import ./layout { Layout }
+import ./obstacle { Obstacle }
 import ./outcome
 import ./play { Play }
 import ./playing { closeup_color, hit, open_hole, result, skip_count, wood }

@@ -2,7 +2,7 @@ import test_tabs { BrowserTab, TestColor, css, wait }
 import ./course { HoleNumber, hole }
 import ./launch { Launch }
 import ./launches { good_on_third, sinker }
-import ./layout { Obstacle }
+import ./obstacle { Obstacle }
 import ./play { Play }
 import ./swings { shot_on }
 import ./vector { Point, Spot, heading }

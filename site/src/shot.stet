@@ -3,7 +3,8 @@
 import ./ball { Ball }
 import ./contact { Contact }
 import ./launch { Launch }
-import ./layout { Layout, Obstacle, lifting_keeps_clear }
+import ./layout { Layout, lifting_keeps_clear }
+import ./obstacle { Obstacle }
 import ./vector { Point }
 import ./wake { Wake }
 import ./water { Pond, Surface, Time }

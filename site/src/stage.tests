@@ -72,7 +72,7 @@ test "a spring's waves are drawn where they are at that moment" {
 }
 
 // Water is mostly blue, and wood, stone and leaves aren't.
-fn is_solid_at(tab: BrowserTab, camera: Camera, point: Point) -> Bool {
+fn is_obstacle_at(tab: BrowserTab, camera: Camera, point: Point) -> Bool {
   color = pond_color(tab, camera.project(point))
   color.b < color.r + 25
 }
@@ -83,15 +83,15 @@ test "a log and a bough are drawn where they stop a ball" {
   camera = camera_of(tab, 6)
   expect hole(6).layout.obstacles == [:bough(5.5, 0.9), :log(10.0, -3.6, 3.6)]
   for y in [-3.3, -2.0] {
-    expect is_solid_at(tab, camera, Point { x: 10.0, y, z: 0.36 })
-    expect not is_solid_at(tab, camera, Point { x: 10.0, y, z: 0.8 })
+    expect is_obstacle_at(tab, camera, Point { x: 10.0, y, z: 0.36 })
+    expect not is_obstacle_at(tab, camera, Point { x: 10.0, y, z: 0.8 })
   }
 
   // The bough's leaves hang in strands, so these count the places along it that have one.
   leaves = [1.1, 0.65].map(z => {
     List
       .filled_by(40, i => Point { x: 5.5, y: -3.4 + F64(i) * 0.05, z })
-      .count(point => is_solid_at(tab, camera, point))
+      .count(point => is_obstacle_at(tab, camera, point))
   })
 
   expect leaves[0] >= 10 and leaves[1] == 0
@@ -102,11 +102,11 @@ test "a rock is drawn as wide as it is" {
   tab = open_large(5)
   camera = camera_of(tab, 5)
   :rock(center, radius, _) = hole(5).layout.obstacles[1] else panic("the Dogleg has a rock")
-  solid = [-1.1, -0.85, 0.85, 1.1].map(share => {
-    is_solid_at(tab, camera, (center + camera.right() * (radius * share)).at_height(0.15))
+  drawn = [-1.1, -0.85, 0.85, 1.1].map(share => {
+    is_obstacle_at(tab, camera, (center + camera.right() * (radius * share)).at_height(0.15))
   })
 
-  expect solid == [false, true, true, false]
+  expect drawn == [false, true, true, false]
 }
 
 // The middle of each dot of the dotted line, 600 ms after the hole was chosen.

@@ -1,7 +1,7 @@
 // What the page says about a contact, a shot or a score.
 import ./contact { Contact, Impact, Verdict, slowest_skip }
 import ./course { Hole }
-import ./layout { Obstacle }
+import ./obstacle { Obstacle }
 import ./outcome { Outcome }
 import ./score { Score }
 import ./shot { Shot }

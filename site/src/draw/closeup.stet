@@ -1,7 +1,8 @@
 // A slice through the water along the ball's path, at one contact. Heights and angles are to scale.
 import browser
 import ../contact { Contact }
-import ../layout { Layout, Obstacle, ball_radius }
+import ../layout { Layout, ball_radius }
+import ../obstacle { Obstacle }
 import ../shot { Shot }
 import ../vector { Point, Spot, heading }
 import ../water { Surface, Time }
@@ -10,7 +11,6 @@ import ./banks
 import ./brush { Pen }
 import ./camera { Pixel }
 import ./labels { Label, Room }
-import ./solids
 
 const backdrop = "#12343d"
 
@@ -121,7 +121,7 @@ fn Slice.outline(self, obstacle: Obstacle) -> List<Pixel> {
   var tops = List<Pixel>(), bottoms = List<Pixel>(), x = 0.0
   while x <= @width {
     spot = @spot_at(x)
-    spans = [spot - aside, spot, spot + aside].filter_map(it => solids.span_at(obstacle, it))
+    spans = [spot - aside, spot, spot + aside].filter_map(it => obstacle.span_at(it))
     if spans.map(span => span.top).max() is some(top) { tops.push(@project(spot.at_height(top))) }
     if spans.map(span => span.bottom).min() is some(bottom) {
       bottoms.push(@project(spot.at_height(bottom)))

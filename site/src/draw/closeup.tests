@@ -94,7 +94,7 @@ fn expect_sinking_clear(shot: Shot) {
     ball = slice.ball_at(shot, time)
     middle = (slice.water_line - ball.y) / slice.scale
     for obstacle in shot.layout.obstacles {
-      span = solids.span_at(obstacle, slice.spot_at(ball.x)) else continue
+      span = obstacle.span_at(slice.spot_at(ball.x)) else continue
       expect not (span.bottom < middle < span.top)
     }
   }

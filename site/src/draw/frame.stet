@@ -49,7 +49,7 @@ pub fn draw(pen: Pen, view: Scene, play: Play, setup: Setup?) {
   }
 }
 
-// Draws the obstacles, and the latest ball in its place among them.
+// Draws the rocks and logs, and the latest ball in its place among them.
 fn draw_solids(pen: Pen, view: Scene, play: Play) {
   ball = ball_in_sight(play)
   for is_front in [false, true] {

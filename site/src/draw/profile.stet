@@ -1,8 +1,7 @@
 // The whole shot from the side, as a strip above the close-up. Its heights are stretched.
 import browser
-import ../layout {
-  Layout, Obstacle, bough_thickness, green_radius, log_radius, log_top, tee_height, tee_radius,
-}
+import ../layout { Layout, green_radius, tee_height, tee_radius }
+import ../obstacle { Obstacle, bough_thickness, log_radius, log_top }
 import ../shot { Shot }
 import ../vector { Point, Spot }
 import ../water { Time }

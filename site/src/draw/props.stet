@@ -1,7 +1,8 @@
-// The solid things that a ball can pass behind: logs, rocks and the flag.
+// The things that a ball can pass behind: logs, rocks and the flag.
 import browser
 import math { tau }
-import ../layout { Layout, Obstacle, flag_height, log_radius, log_top }
+import ../layout { Layout, flag_height }
+import ../obstacle { Obstacle, log_radius, log_top }
 import ../vector { Point, Spot }
 import ./brush { Pen }
 import ./camera { Camera, Pixel }

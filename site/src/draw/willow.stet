@@ -1,7 +1,7 @@
 // A willow on the left bank, and the bough that it hangs over the pond.
 import browser
 import random { Rng }
-import ../layout { bough_height, bough_thickness, bough_tip }
+import ../obstacle { bough_height, bough_thickness, bough_tip }
 import ../vector { Point, Spot }
 import ./brush { Pen, between }
 import ./camera { Camera }
