@@ -182,7 +182,7 @@ dialog h2 { margin: 0; font-size: 1.5rem }
 .replay { width: 54rem; max-width: calc(100vw - 1rem); gap: 0.7rem }
 .film { display: grid; flex: none; overflow: hidden; border-radius: 10px }
 .film canvas { width: 100%; min-width: 0 }
-#profile { height: 4.5rem }
+#strip { height: 4.5rem }
 #closeup { height: clamp(8.5rem, 24vw, 13.5rem) }
 .transport { display: flex; align-items: center; gap: 0.8rem; white-space: nowrap }
 .transport input { flex: 1; min-width: 0 }

@@ -51,17 +51,7 @@ fn draw_first_contact(canvas: HTMLCanvasElement, forecast: Shot) {
 
   contact = forecast.contacts().first() else return
   (pen, width, height) = brush.prepare(canvas)
-
-  // This is too small for labels, so it's closer in, and has more room for the water.
-  slice = Slice {
-    layout: forecast.layout,
-    contact,
-    width,
-    height,
-    water_line: height * 0.7,
-    scale: width / 3.2,
-  }
-
+  slice = Slice.for_gauge(forecast.layout, contact, width, height)
   slice.draw_water(pen, forecast.wake.pond.surface(contact.time))
   slice.draw_angles(pen)
 }

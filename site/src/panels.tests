@@ -13,7 +13,7 @@ fn is_in_sight(tab: BrowserTab, target: Str) -> Bool {
 }
 
 fn is_reason_in_sight(tab: BrowserTab) -> Bool {
-  [css("h2", text: "The ball hit the log"), css("#last-reason"), "Close", css("#profile")].all(
+  [css("h2", text: "The ball hit the log"), css("#last-reason"), "Close", css("#strip")].all(
     part => is_in_sight(tab, part)
   )
 }
@@ -30,7 +30,7 @@ test "on a phone on its side, the replay opens on its reason, and stays there" {
   wait(5s)
   expect tab.is_visible("Play") and is_reason_in_sight(tab)
 
-  tab.scroll_by(css("#profile"), 0.0, 1000.0)
+  tab.scroll_by(css("#strip"), 0.0, 1000.0)
   wait(1s)
   expect is_in_sight(tab, "Contact 2") and not is_reason_in_sight(tab)
   tab.press("escape")

@@ -6,7 +6,7 @@ import extra/data_table
 import widgets/dialog
 import ./draw/brush
 import ./draw/closeup { Slice }
-import ./draw/profile { Strip }
+import ./draw/strip { Strip }
 import ./game
 import ./reel
 import ./shot { Shot }
@@ -39,14 +39,16 @@ pub view Replay(shot: Shot) {
     @frame = chosen
   }
 
-  fn paint(canvas: HTMLCanvasElement, is_closeup: Bool) {
+  fn paint_strip(canvas: HTMLCanvasElement) {
     loop {
-      if is_closeup {
-        draw_closeup(canvas, shot, @frame)
-      } else {
-        draw_profile(canvas, shot, @frame)
-      }
+      draw_strip(canvas, shot, @frame)
+      _ = await Window.next_frame()
+    }
+  }
 
+  fn paint_closeup(canvas: HTMLCanvasElement) {
+    loop {
+      draw_closeup(canvas, shot, @frame)
       _ = await Window.next_frame()
     }
   }
@@ -61,16 +63,16 @@ pub view Replay(shot: Shot) {
     </header>
     <div class="film">
       <canvas
-        id="profile"
+        id="strip"
         role="img"
         aria-label="The whole shot, from the side"
-        on.mount={await paint(element, false)}
+        on.mount={await paint_strip(element)}
       ></canvas>
       <canvas
         id="closeup"
         role="img"
         aria-label="A close-up of contact {@shown + 1}"
-        on.mount={await paint(element, true)}
+        on.mount={await paint_closeup(element)}
       ></canvas>
     </div>
     <div class="transport">
@@ -112,7 +114,7 @@ fn draw_closeup(canvas: HTMLCanvasElement, shot: Shot, frame: Int) {
 
   (pen, width, height) = brush.prepare(canvas)
   time = reel.time_at(shot, frame)
-  slice = Slice.of(shot, reel.contact_index(frame), width, height)
+  slice = Slice.for_replay(shot, reel.contact_index(frame), width, height)
   slice.draw_water(pen, shot.wake.pond.surface(time))
   slice.draw_obstacles(pen)
   slice.draw_angles(pen)
@@ -121,7 +123,7 @@ fn draw_closeup(canvas: HTMLCanvasElement, shot: Shot, frame: Int) {
   slice.draw_labels(pen, shot)
 }
 
-fn draw_profile(canvas: HTMLCanvasElement, shot: Shot, frame: Int) {
+fn draw_strip(canvas: HTMLCanvasElement, shot: Shot, frame: Int) {
   (pen, width, height) = brush.prepare(canvas)
   strip = Strip { layout: shot.layout, width, height }
   strip.draw(pen, shot, reel.contact_index(frame), reel.time_at(shot, frame))

@@ -156,9 +156,9 @@ test "a ball that lands on the green is shown on grass in the close-up" {
 
 // The strip's color below the ground, this many meters from the tee.
 fn strip_color(tab: BrowserTab, shot: Shot, meters: F64) -> TestColor {
-  box = tab.bounding_box(css("#profile"))
+  box = tab.bounding_box(css("#strip"))
   x = (meters + 1.0) / (shot.layout.cup.x + 4.8) * box.width
-  tab.color_at(css("#profile"), x, box.height - 1.5)
+  tab.color_at(css("#strip"), x, box.height - 1.5)
 }
 
 test "the replay shows water where the ball had water, and grass where it had grass" {
@@ -424,9 +424,9 @@ test "the ball comes into the close-up with no label over it" {
 
 // The strip's color this many meters from the tee, and this high.
 fn strip_color_at(tab: BrowserTab, number: HoleNumber, meters: F64, up: F64) -> TestColor {
-  box = tab.bounding_box(css("#profile"))
+  box = tab.bounding_box(css("#strip"))
   x = (meters + 1.0) / (hole(number).layout.cup.x + 4.8) * box.width
-  tab.color_at(css("#profile"), x, (box.height - 22.0) * (1.0 - up / 1.5))
+  tab.color_at(css("#strip"), x, (box.height - 22.0) * (1.0 - up / 1.5))
 }
 
 test "the strip shows the branches 6 m out and the log 10.5 m out" {

@@ -2,8 +2,6 @@
 import ../layout { Layout }
 import ../vector { Spot }
 
-pub const grass = "#4f9147"
-
 // A run of land, in pixels from the picture's left edge.
 pub data Bank { left: F64, width: F64 }
 

@@ -11,6 +11,12 @@ pub const gold = "#ffd35c"
 pub const coral = "#ff7a66"
 pub const mint = "#8df0b8"
 
+// The pictures that are seen from the side have flat colors, whatever the hole's light.
+pub const grass = "#4f9147"
+pub const leaves = "#5c9c4c"
+pub const wood = "#a87a4e"
+pub const stone = "#7d807e"
+
 // Sizes a canvas for a picture of this many CSS pixels, in which its pen then draws.
 pub fn fit(canvas: HTMLCanvasElement, width: F64, height: F64) {
   density = min(window.device_pixel_ratio, 2.0)

@@ -14,47 +14,77 @@ import ./labels { Label, Room }
 
 const backdrop = "#12343d"
 
+// A sunk ball drifts less than a meter before its close-up ends, so that's as far ahead as a solid
+// is looked for, in steps of 2 cm.
+const longest_drift = 1.0
+const drift_steps = 50
+const drift_step = longest_drift / F64(drift_steps)
+
 // The contact is in the middle of the canvas, and still water is at the height `water_line`.
-pub data Slice {
+pub type Slice {
   layout: Layout,
-  contact: Contact,
+  pub readonly contact: Contact,
   width: F64,
   height: F64,
   water_line: F64,
   scale: F64,
   // This is -1 if the ball comes to its contact from the right.
   facing: F64 = 1.0,
-  // How many meters a sunk ball can drift before it meets a rock or a log. It never needs more
-  // than 1.
-  room_ahead: F64 = 1.0,
+  // How many meters a sunk ball can drift before it meets a rock or a log.
+  room_ahead: F64 = longest_drift,
 }
 
-pub fn Slice.new(layout: Layout, contact: Contact, width: F64, height: F64) -> Slice {
-  Slice { layout, contact, width, height, water_line: height * 0.76, scale: width / 4.2 }
+// The gauge is too small for labels, so it's closer in, and has more room for the water.
+pub fn Slice.for_gauge(layout: Layout, contact: Contact, width: F64, height: F64) -> Slice {
+  Slice { layout, contact, width, height, water_line: height * 0.7, scale: width / 3.2 }
 }
 
-// The close-up of one of a shot's contacts.
-pub fn Slice.of(shot: Shot, index: Int, width: F64, height: F64) -> Slice {
-  var slice = Slice(shot.layout, shot.contacts()[index], width, height)
-  if shot.knock is some(knock) and knock.time <= slice.contact.time {
-    // If the ball is on its way back, the green stays on the right, as it is in the strip.
-    if slice.contact.motion.x < 0.0 { slice.facing = -1.0 }
+// The replay's close-up of one of a shot's contacts.
+pub fn Slice.for_replay(shot: Shot, index: Int, width: F64, height: F64) -> Slice {
+  contact = shot.contacts()[index]
+  hit = hit_before(shot, contact)
+  water_line = height * 0.76
+  Slice {
+    layout: shot.layout,
+    contact,
+    width,
+    height,
+    water_line,
+    scale: replay_scale(hit, width, water_line),
+    // If the ball was knocked back, the green stays on the right, as it is in the strip.
+    facing: if hit is not none and contact.motion.x < 0.0 { -1.0 } else { 1.0 },
+    room_ahead: room_to_drift(shot, heading_of(contact)),
+  }
+}
 
-    // Branches may hang above the top of the usual picture.
-    if knock.obstacle is :bough(_, clearance) {
-      slice.scale = min(slice.scale, slice.water_line / (clearance + 0.5))
-    }
+// What the ball had hit by the time of this contact.
+fn hit_before(shot: Shot, contact: Contact) -> Obstacle? {
+  knock = try shot.knock
+  if knock.time <= contact.time { knock.obstacle } else { none }
+}
+
+// The picture is 4.2 m wide, unless it has to stand back to show half a meter of the branches that
+// were hit.
+fn replay_scale(hit: Obstacle?, width: F64, water_line: F64) -> F64 {
+  usual = width / 4.2
+  some(:bough(_, clearance)) = hit else return usual
+  min(usual, water_line / (clearance + 0.5))
+}
+
+// The way is felt a step at a time, and ends a step short of the first solid.
+fn room_to_drift(shot: Shot, way: Spot) -> F64 {
+  for step in 0..drift_steps {
+    meters = F64(step) * drift_step
+    next = shot.last_place() + (way * (meters + drift_step)).at_height(0.0)
+    if shot.layout.solid_at(next) is not none { return meters }
   }
 
-  way = slice.ahead().at_height(0.0)
-  slice.room_ahead = List.filled_by(50, i => F64(i) * 0.02).first_where(meters => {
-    shot.layout.solid_at(shot.last_place() + way * (meters + 0.02)) is not none
-  }) else 1.0
-
-  slice
+  longest_drift
 }
 
-fn Slice.ahead(self) -> Spot { heading(@contact.motion.spot().degrees()) }
+fn heading_of(contact: Contact) -> Spot { heading(contact.motion.spot().degrees()) }
+
+fn Slice.ahead(self) -> Spot { heading_of(@contact) }
 
 fn Slice.project(self, point: Point) -> Pixel {
   along = (point.spot() - @contact.place.spot()).dot(@ahead()) * @facing
@@ -97,7 +127,7 @@ fn Slice.draw_land(self, pen: Pen) {
   for bank in banks.across(@layout, @width, x => @spot_at(x)) {
     pen.fill_style = backdrop
     pen.fill_rect(bank.left, 0, bank.width, @water_line)
-    pen.fill_style = banks.grass
+    pen.fill_style = brush.grass
     pen.fill_rect(bank.left, @water_line, bank.width, @height - @water_line)
   }
 }
@@ -105,9 +135,9 @@ fn Slice.draw_land(self, pen: Pen) {
 pub fn Slice.draw_obstacles(self, pen: Pen) {
   for obstacle in @layout.obstacles {
     color = match obstacle {
-      :bough(..) => "#5c9c4c"
-      :log(..) => "#a87a4e"
-      :rock(..) => "#7d807e"
+      :bough(..) => brush.leaves
+      :log(..) => brush.wood
+      :rock(..) => brush.stone
     }
 
     brush.fill(pen, @outline(obstacle), color)

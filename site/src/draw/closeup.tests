@@ -11,7 +11,8 @@ test "the slice runs along the ball's path, whichever way that goes" (left: Bear
   place = Point { x: 7.0, y: -2.0 }
   motion = velocity(10.0, F64(left), -30.0)
   contact = Contact { time: 0, place, motion, spin: 3000.0, water: Water {} }
-  slice = Slice(Layout { cup: Spot { x: 22.0 } }, contact, 420.0, 100.0)
+  layout = Layout { cup: Spot { x: 22.0 } }
+  slice = Slice { layout, contact, width: 420.0, height: 100.0, water_line: 76.0, scale: 100.0 }
 
   // A meter is 100 pixels. A tenth of a second earlier, the ball was 87 cm back and 50 cm up.
   before = slice.project(place - motion * 0.1)
@@ -29,7 +30,7 @@ test "whatever knocked a ball into the water is in its last close-up, where they
   shot = shot_on(number, launch)
   knock = shot.knock else return
   for (width, height) in canvases {
-    slice = Slice.of(shot, shot.contacts().size - 1, width, height)
+    slice = Slice.for_replay(shot, shot.contacts().size - 1, width, height)
     ball = slice.project(knock.place)
     beside =
       slice.outline(knock.obstacle).filter(pixel => (pixel.x - ball.x).abs() < 0.13 * slice.scale)
@@ -65,14 +66,15 @@ test "every label is in the picture, and clear of the ball and of the others" (
   shot = shot_on(number, launch, time: delay * 100, pebble: hole(number).tip.pebble)
   for (width, height) in canvases {
     for index in 0..shot.contacts().size {
-      expect_labels_clear(shot, index, Slice.of(shot, index, width, height))
+      expect_labels_clear(shot, index, Slice.for_replay(shot, index, width, height))
     }
   }
 }
 
 test "the close-up of a ball that was just too slow says so" {
   shot = shot_on(1, Launch {}, time: 300)
-  expect Slice.of(shot, 6, 814.0, 216.0).labels(shot).2.text == "5.49 m/s, on a ramp of 0.0°"
+  expect Slice.for_replay(shot, 6, 814.0, 216.0).labels(shot).2.text
+    == "5.49 m/s, on a ramp of 0.0°"
 }
 
 test "a ball that has sunk isn't shown drifting into a rock or a log" {
@@ -89,7 +91,7 @@ test "a ball that has sunk isn't shown drifting into a rock or a log" {
 }
 
 fn expect_sinking_clear(shot: Shot) {
-  slice = Slice.of(shot, shot.contacts().size - 1, 814.0, 216.0)
+  slice = Slice.for_replay(shot, shot.contacts().size - 1, 814.0, 216.0)
   for time in shot.end()..=reel.time_at(shot, reel.last_frame(shot)) by 10 {
     ball = slice.ball_at(shot, time)
     middle = (slice.water_line - ball.y) / slice.scale

@@ -62,7 +62,7 @@ fn Strip.draw_ground(self, pen: Pen, shot: Shot) {
     pen,
     Point { x: -margin, z: tee_height },
     Point { x: tee_radius, z: -1.0 },
-    banks.grass,
+    brush.grass,
   )
 
   // A ball that has turned back is no guide to what lies ahead.
@@ -70,7 +70,7 @@ fn Strip.draw_ground(self, pen: Pen, shot: Shot) {
   while end < shot.path.size and shot.path[end].x >= shot.path[end - 1].x { end += 1 }
   outward = shot.path[..end]
   floor = @project(Point {}).y
-  pen.fill_style = banks.grass
+  pen.fill_style = brush.grass
   for bank in banks.across(@layout, @width, x => @spot_on(outward, x / @scale() - margin)) {
     pen.fill_rect(bank.left, floor, bank.width, @height - floor)
   }
@@ -96,7 +96,7 @@ fn Strip.draw_obstacle(self, pen: Pen, obstacle: Obstacle) {
         pen,
         Point { x: x - half, z: 2.0 },
         Point { x: x + half, z: clearance },
-        "#5c9c4c",
+        brush.leaves,
       )
     }
     :log(x, _, _) => {
@@ -104,7 +104,7 @@ fn Strip.draw_obstacle(self, pen: Pen, obstacle: Obstacle) {
         pen,
         Point { x: x - log_radius, z: log_top },
         Point { x: x + log_radius },
-        "#a87a4e",
+        brush.wood,
       )
     }
     :rock(center, radius, height) => {
