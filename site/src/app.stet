@@ -1,7 +1,6 @@
 import widgets/dialog
 import ./controls { Controls }
 import ./double_press
-import ./game
 import ./gauge { Gauge }
 import ./help { Help }
 import ./hud
@@ -9,6 +8,8 @@ import ./keys
 import ./replay { Replay }
 import ./scorecard { Scorecard }
 import ./stage { Stage }
+import ./state/game
+import ./state/panels
 
 view Page() {
   <main
@@ -26,7 +27,7 @@ view Page() {
       <div class="shelf"><hud.Report/><Gauge/></div>
     </div>
     <Controls/>
-    match game.panel {
+    match panels.shown {
       some(:scorecard) => <Scorecard/>
       some(:replay) => if game.play.shot is some(shot) { <Replay shot={shot}/> }
       some(:help) => <Help/>

@@ -1,7 +1,8 @@
 // The sliders and buttons below the pond.
 import icons { Icon }
-import ./game
 import ./launch { Launch }
+import ./state/game
+import ./state/rounds
 import ./words
 
 fn tenths(count: Int) -> F64 { F64(count) / 10.0 }
@@ -51,31 +52,31 @@ pub view Controls() {
       />
     </div>
     <div class="actions">
-      if game.hole_score is some(score) {
-        <button id="pick-up" aria-disabled={not game.can_swing} on.click={game.pick_up()}>
+      if rounds.hole_score is some(score) {
+        <button id="pick-up" aria-disabled={not game.can_swing} on.click={rounds.pick_up()}>
           <Icon name={icons.hand}/>
           "Pick up"
-          if not game.has_hole_ended { <small>"scores {score.limit()}"</small> }
+          if not rounds.has_hole_ended { <small>"scores {score.limit()}"</small> }
         </button>
       }
       <button
         id="caddie"
         aria-pressed={game.has_caddie}
-        aria-disabled={game.has_hole_ended and not game.has_caddie}
+        aria-disabled={rounds.has_hole_ended and not game.has_caddie}
         on.click={game.toggle_caddie()}
       >
         <Icon name={icons.lightbulb}/>
         "Caddie"
-        <Price strokes={game.hole_score?.caddie_price() else 0}/>
+        <Price strokes={rounds.hole_score?.caddie_price() else 0}/>
       </button>
       <button
         id="throw"
-        aria-disabled={game.has_hole_ended or not game.play.can_throw()}
+        aria-disabled={rounds.has_hole_ended or not game.play.can_throw()}
         on.click={game.throw_pebble()}
       >
         <Icon name={icons.waves}/>
         if game.play.hole.has_pebbles { "Throw pebble" } else { "No pebbles" }
-        <Price strokes={game.hole_score?.pebble_price() else 0}/>
+        <Price strokes={rounds.hole_score?.pebble_price() else 0}/>
       </button>
       <SwingButton/>
     </div>

@@ -2,8 +2,8 @@
 import browser
 import ./draw/brush
 import ./draw/closeup { Slice }
-import ./game
 import ./shot { Shot }
+import ./state/game
 import ./words
 
 pub view Gauge() {

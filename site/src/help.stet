@@ -1,14 +1,14 @@
 // How to play.
 import widgets/dialog
 import widgets/shortcuts
-import ./game
 import ./keys
+import ./state/panels
 
 pub view Help() {
-  <dialog.Dialog class="help dark" aria-label="How to play" on.close={game.close_panel()}>
+  <dialog.Dialog class="help dark" aria-label="How to play" on.close={panels.close()}>
     <header>
       <h2>"How to play"</h2>
-      <button on.click={game.close_panel()}>"Close"</button>
+      <button on.click={panels.close()}>"Close"</button>
     </header>
     <div class="columns">
       <ul>

@@ -2,13 +2,15 @@
 import icons { Icon }
 import widgets/dialog
 import ./course { hole_count }
-import ./game
 import ./outcome { Outcome }
 import ./round { Round }
 import ./score { Score }
 import ./scorecard { StarRow }
 import ./shot { Shot }
 import ./sounds
+import ./state/game
+import ./state/panels
+import ./state/rounds
 import ./words
 
 pub view HoleTitle() {
@@ -17,12 +19,12 @@ pub view HoleTitle() {
       <h1>"Skip It to the Green"</h1>
       <h2>"{game.number}. {game.play.hole.name}"</h2>
     </hgroup>
-    if game.round is some(round) {
+    if rounds.current is some(round) {
       <Standing round={round}/>
-    } else if game.is_round_waiting {
-      <button class="gold" on.click={game.resume_round()}>"Resume round"</button>
+    } else if rounds.can_resume {
+      <button class="gold" on.click={rounds.catch_up()}>"Resume round"</button>
     } else {
-      <button class="gold" on.click={game.start_round()}>"Play a round"</button>
+      <button class="gold" on.click={rounds.start()}>"Play a round"</button>
     }
     if game.has_caddie { <Advice/> } else { <p>{game.play.hole.lesson}</p> }
     <Unfold label={if game.has_caddie { "Show the caddie's advice" } else { "Show the lesson" }}/>
@@ -35,21 +37,21 @@ view Advice() {
 
 // Where room is short, the style sheet shows this in place of the sentence beside it.
 view Unfold(label: Str) {
-  <button class="unfold icon" aria-label={label} on.click={game.open_panel(:notes)}>
+  <button class="unfold icon" aria-label={label} on.click={panels.open(:notes)}>
     <Icon name={icons.info}/>
   </button>
 }
 
 // All that can be folded away.
 pub view Notes() {
-  <dialog.Dialog class="notes dark" aria-label="Notes" on.close={game.close_panel()}>
+  <dialog.Dialog class="notes dark" aria-label="Notes" on.close={panels.close()}>
     <header>
       <h2>"{game.number}. {game.play.hole.name}"</h2>
-      <button on.click={game.close_panel()}>"Close"</button>
+      <button on.click={panels.close()}>"Close"</button>
     </header>
     <p>{game.play.hole.lesson}</p>
     if game.has_caddie { <Advice/> }
-    if game.has_hole_ended and game.hole_score is some(score) {
+    if rounds.has_hole_ended and rounds.hole_score is some(score) {
       <ScoreSummary score={score}/>
     } else if game.play.outcome() is some(ended) and game.play.shot is some(shot) {
       <ShotSummary shot={shot} ended={ended}/>
@@ -85,7 +87,7 @@ pub view Report() {
   live outcome = game.play.outcome()
 
   <div class="report" role="status">
-    if game.has_hole_ended and game.hole_score is some(score) {
+    if rounds.has_hole_ended and rounds.hole_score is some(score) {
       <ScoreReport score={score}/>
     } else if game.play.is_waiting {
       <Waiting/>
@@ -111,7 +113,7 @@ view Waiting() {
   <div class="waiting glass">
     <div>
       <h3>"The water is waiting"</h3>
-      if game.round is not none { <p>"Strokes still count."</p> }
+      if rounds.current is not none { <p>"Strokes still count."</p> }
     </div>
     <button on.click={game.let_run()}><Icon name={icons.play}/>"Let it run"</button>
   </div>
@@ -149,15 +151,15 @@ view Choices(can_go_on: Bool) {
     if game.can_try_again {
       <button on.click={game.try_again()}><Icon name={icons.rotate_ccw}/>"Try again"</button>
     }
-    if game.can_replay {
-      <button on.click={game.open_replay()}><Icon name={icons.zoom_in}/>"Replay"</button>
+    if panels.can_replay {
+      <button on.click={panels.open_replay()}><Icon name={icons.zoom_in}/>"Replay"</button>
     }
   </div>
 }
 
 pub view Menu() {
   <nav class="menu" aria-label="Game">
-    <button class="glass" on.click={game.open_panel(:scorecard)}>
+    <button class="glass" on.click={panels.open(:scorecard)}>
       <Icon name={icons.flag}/>
       "Holes"
     </button>
@@ -168,7 +170,7 @@ pub view Menu() {
     >
       <Icon name={if sounds.is_muted { icons.volume_x } else { icons.volume_2 }}/>
     </button>
-    <button class="glass icon" aria-label="How to play" on.click={game.open_panel(:help)}>
+    <button class="glass icon" aria-label="How to play" on.click={panels.open(:help)}>
       <Icon name={icons.circle_help}/>
     </button>
   </nav>

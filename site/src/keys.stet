@@ -1,6 +1,7 @@
 // The keyboard.
 import widgets/shortcuts { Command }
-import ./game
+import ./state/game
+import ./state/panels
 import ./vector { Spot }
 
 pub type Order =
@@ -44,7 +45,7 @@ pub fn press(event: KeyEvent) {
 }
 
 pub fn release(event: KeyEvent) {
-  if event.key == " " and game.panel is none {
+  if event.key == " " and panels.shown is none {
     event.prevent_default()
     game.release_backswing()
   }
@@ -55,10 +56,10 @@ fn obey(order: Order) {
     :aim(right, up) => game.nudge_launch(right, up)
     :move_pebble(step) => game.nudge_pebble_target(step)
     :throw => game.throw_pebble()
-    :replay => game.open_replay()
+    :replay => panels.open_replay()
     :try_again => if game.play.is_waiting { game.let_run() } else { game.try_again() }
     :caddie => game.toggle_caddie()
-    :help => game.open_panel(:help)
+    :help => panels.open(:help)
     :cancel => game.cancel_backswing()
   }
 }

@@ -7,9 +7,9 @@ import widgets/dialog
 import ./draw/brush
 import ./draw/closeup { Slice }
 import ./draw/strip { Strip }
-import ./game
 import ./reel
 import ./shot { Shot }
+import ./state/panels
 import ./words
 
 const frames_a_second = 60.0
@@ -53,13 +53,13 @@ pub view Replay(shot: Shot) {
     }
   }
 
-  <dialog.Dialog class="replay dark" aria-label="Replay" on.close={game.close_panel()}>
+  <dialog.Dialog class="replay dark" aria-label="Replay" on.close={panels.close()}>
     <header>
       <hgroup>
         <h2>{words.replay_heading(shot)}</h2>
         <p id="last-reason">{words.whole_reason(shot)}</p>
       </hgroup>
-      <button on.click={game.close_panel()}>"Close"</button>
+      <button on.click={panels.close()}>"Close"</button>
     </header>
     <div class="film">
       <canvas

@@ -4,8 +4,11 @@ import extra/data_table
 import widgets/dialog
 import ./card
 import ./course { HoleNumber, hole_count }
-import ./game
 import ./round { Round }
+import ./state/game
+import ./state/panels
+import ./state/rounds
+import ./state/saves
 import ./words
 
 data Line { hole: HoleNumber, name: Text, needed: Int, skips: Int, stars: Int, par: Int }
@@ -22,8 +25,8 @@ pub view Scorecard() {
     hole,
     name: "{hole}. {course.hole(hole).name}",
     needed: course.hole(hole).skips_needed,
-    skips: game.scores.best(hole)?.skips else 0,
-    stars: game.scores.stars_on(hole),
+    skips: saves.star_card.best(hole)?.skips else 0,
+    stars: saves.star_card.stars_on(hole),
     par: course.hole(hole).par,
   })
 
@@ -38,26 +41,26 @@ pub view Scorecard() {
   ]
   live table = data_table.table(@lines, line => "{line.hole}", @columns)
 
-  <dialog.Dialog class="scorecard dark" aria-label="Scorecard" on.close={game.close_panel()}>
+  <dialog.Dialog class="scorecard dark" aria-label="Scorecard" on.close={panels.close()}>
     <header>
       <hgroup>
         <h2>
-          if game.round is some(played) and played.is_finished() {
-            if game.book.is_latest_best() { "A new best round!" } else { "Round finished" }
-          } else if game.scores.first_unfinished() is none {
+          if rounds.current is some(played) and played.is_finished() {
+            if saves.book.is_latest_best() { "A new best round!" } else { "Round finished" }
+          } else if saves.star_card.first_unfinished() is none {
             "You've crossed all nine!"
           } else {
             "Scorecard"
           }
         </h2>
-        <p>"{game.scores.stars()} of {hole_count * 3} stars. Choose any hole to play it."</p>
+        <p>"{saves.star_card.stars()} of {hole_count * 3} stars. Choose any hole to play it."</p>
       </hgroup>
-      <button on.click={game.close_panel()}>"Close"</button>
+      <button on.click={panels.close()}>"Close"</button>
     </header>
     <div class="rounds">
       <dl class="totals">
         <div><dt>"Par"</dt><dd>"{@lines.sum(line => line.par)}"</dd></div>
-        if game.book.latest is some(latest) {
+        if saves.book.latest is some(latest) {
           <div>
             <dt>
               if latest.is_finished() {
@@ -69,13 +72,13 @@ pub view Scorecard() {
             <dd>{total_text(latest)}</dd>
           </div>
         }
-        <div><dt>"Best round"</dt><dd>{game.book.best.map(total_text) else "None yet"}</dd></div>
+        <div><dt>"Best round"</dt><dd>{saves.book.best.map(total_text) else "None yet"}</dd></div>
       </dl>
       <div class="row">
-        if game.is_round_waiting {
-          <button class="gold" on.click={game.resume_round()}>"Resume round"</button>
+        if rounds.can_resume {
+          <button class="gold" on.click={rounds.catch_up()}>"Resume round"</button>
         }
-        <button class.gold={not game.book.has_unfinished()} on.click={game.start_round()}>
+        <button class.gold={not saves.book.has_unfinished()} on.click={rounds.start()}>
           "Play a round"
         </button>
       </div>
@@ -86,15 +89,15 @@ pub view Scorecard() {
           "name" => <button
             class="link"
             aria-current={line.hole == game.number}
-            on.click={game.go_to(line.hole)}
+            on.click={game.practice(line.hole)}
           >
             {line.name}
           </button>
           "needed" => "{line.needed}"
           "skips" => if line.stars == 0 { "–" } else { "{line.skips}" }
           "par" => "{line.par}"
-          "score" => <Mark played={game.book.latest} hole={line.hole}/>
-          "best" => <Mark played={game.book.best} hole={line.hole}/>
+          "score" => <Mark played={saves.book.latest} hole={line.hole}/>
+          "best" => <Mark played={saves.book.best} hole={line.hole}/>
           else => <StarRow count={line.stars}/>
         }
       }

@@ -5,7 +5,8 @@ import ./draw/camera { Camera }
 import ./draw/frame { Setup }
 import ./draw/light
 import ./draw/scene { Scene }
-import ./game
+import ./state/game
+import ./state/panels
 import ./vector { Spot }
 
 // A press this many pixels from the pebble's target can take hold of it.
@@ -82,7 +83,7 @@ fn paint(canvas: HTMLCanvasElement) {
     // Nothing moves behind a panel, so one picture will do there.
     var is_painted = false
     while game.number == number and brush.size_of(canvas) == size {
-      if game.panel is none or not is_painted { frame.draw(pen, view, game.play, setup()) }
+      if panels.shown is none or not is_painted { frame.draw(pen, view, game.play, setup()) }
       is_painted = true
       _ = await Window.next_frame()
     }

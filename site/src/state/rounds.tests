@@ -1,13 +1,13 @@
 // Rounds, played through the page.
 import test_tabs { BrowserTab, TestColor, css, wait }
-import ./course { HoleNumber }
-import ./launch { Launch }
-import ./launches { ace, safe_shot, sinker }
-import ./playing {
+import ../course { HoleNumber }
+import ../launch { Launch }
+import ../launches { ace, safe_shot, sinker }
+import ../playing {
   choose_hole, colors_at, hit, open_game, open_round, pick_up_button, result, set_launch, settings,
   skip_count, standing,
 }
-import ./vector { Point }
+import ../vector { Point }
 
 with test_tabs
 

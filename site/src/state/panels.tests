@@ -1,9 +1,9 @@
 // How the replay and the other panels open.
 import random
 import test_tabs { BrowserTab, css, wait }
-import ./launch { Launch }
-import ./launches { good_on_third }
-import ./playing { hit, open_hole, result }
+import ../launch { Launch }
+import ../launches { good_on_third }
+import ../playing { hit, open_hole, result }
 
 with test_tabs
 
