@@ -8,6 +8,7 @@ import ./keys
 import ./replay { Replay }
 import ./scorecard { Scorecard }
 import ./stage { Stage }
+import ./state/clock  // Its task starts with the page.
 import ./state/game
 import ./state/panels
 

@@ -3,6 +3,7 @@ import icons { Icon }
 import ./launch { Launch }
 import ./state/game
 import ./state/rounds
+import ./state/setup
 import ./words
 
 fn tenths(count: Int) -> F64 { F64(count) / 10.0 }
@@ -13,7 +14,7 @@ fn aim_text(aim: Int) -> Text {
 }
 
 pub view Controls() {
-  live set = game.next_launch
+  live set = setup.next_launch
 
   <section class="controls" aria-label="Your shot">
     <div class="sliders">
@@ -23,7 +24,7 @@ pub view Controls() {
         amount={@set.aim}
         least={-launch.widest_aim}
         most={launch.widest_aim}
-        on.slide={game.set_launch(Launch { ..@set, aim: value })}
+        on.slide={setup.set_launch(Launch { ..@set, aim: value })}
       />
       <Slider
         name="Loft"
@@ -31,7 +32,7 @@ pub view Controls() {
         amount={@set.loft}
         least={0}
         most={launch.highest_loft}
-        on.slide={game.set_launch(Launch { ..@set, loft: value })}
+        on.slide={setup.set_launch(Launch { ..@set, loft: value })}
       />
       <Slider
         name="Speed"
@@ -39,7 +40,7 @@ pub view Controls() {
         amount={@set.speed}
         least={launch.least_speed}
         most={launch.most_speed}
-        on.slide={game.set_launch(Launch { ..@set, speed: value })}
+        on.slide={setup.set_launch(Launch { ..@set, speed: value })}
       />
       <Slider
         name="Backspin"
@@ -48,7 +49,7 @@ pub view Controls() {
         least={launch.least_spin}
         most={launch.most_spin}
         step={100}
-        on.slide={game.set_launch(Launch { ..@set, spin: value })}
+        on.slide={setup.set_launch(Launch { ..@set, spin: value })}
       />
     </div>
     <div class="actions">
@@ -61,9 +62,9 @@ pub view Controls() {
       }
       <button
         id="caddie"
-        aria-pressed={game.has_caddie}
-        aria-disabled={rounds.has_hole_ended and not game.has_caddie}
-        on.click={game.toggle_caddie()}
+        aria-pressed={setup.has_caddie}
+        aria-disabled={rounds.has_hole_ended and not setup.has_caddie}
+        on.click={setup.toggle_caddie()}
       >
         <Icon name={icons.lightbulb}/>
         "Caddie"
@@ -122,19 +123,21 @@ fn is_inside(event: PointerEvent) -> Bool {
 view SwingButton() {
   <button
     class="swing gold"
-    class.held={game.backswing is not none}
+    class.held={setup.backswing is not none}
     aria-label="Swing"
     aria-disabled={not game.can_swing}
-    on.pointerdown={if event.button == 0 { game.begin_backswing() }}
+    on.pointerdown={if event.button == 0 { setup.begin_backswing() }}
     on.pointermove={}
-    on.pointerup={if is_inside(event) { game.release_backswing() } else { game.cancel_backswing() }}
-    on.pointercancel={game.cancel_backswing()}
+    on.pointerup={
+      if is_inside(event) { setup.release_backswing() } else { setup.cancel_backswing() }
+    }
+    on.pointercancel={setup.cancel_backswing()}
     on.contextmenu={event.prevent_default()}
     on.click={if event.click_count == 0 { game.swing() }}
   >
     "Swing"
     <small>
-      if game.backswing is none { "hold to slow time" } else { "let go to hit" }
+      if setup.backswing is none { "hold to slow time" } else { "let go to hit" }
     </small>
   </button>
 }

@@ -3,11 +3,11 @@ import browser
 import ./draw/brush
 import ./draw/closeup { Slice }
 import ./shot { Shot }
-import ./state/game
+import ./state/setup
 import ./words
 
 pub view Gauge() {
-  live first = game.forecast?.contacts().first()
+  live first = setup.forecast?.contacts().first()
 
   contact = @first else return
   impact = contact.impact()
@@ -32,7 +32,7 @@ pub view Gauge() {
 
 fn paint(canvas: HTMLCanvasElement) {
   loop {
-    if game.forecast is some(forecast) { draw_first_contact(canvas, forecast) }
+    if setup.forecast is some(forecast) { draw_first_contact(canvas, forecast) }
     _ = await Window.next_frame()
   }
 }

@@ -11,6 +11,7 @@ import ./sounds
 import ./state/game
 import ./state/panels
 import ./state/rounds
+import ./state/setup
 import ./words
 
 pub view HoleTitle() {
@@ -26,8 +27,8 @@ pub view HoleTitle() {
     } else {
       <button class="gold" on.click={rounds.start()}>"Play a round"</button>
     }
-    if game.has_caddie { <Advice/> } else { <p>{game.play.hole.lesson}</p> }
-    <Unfold label={if game.has_caddie { "Show the caddie's advice" } else { "Show the lesson" }}/>
+    if setup.has_caddie { <Advice/> } else { <p>{game.play.hole.lesson}</p> }
+    <Unfold label={if setup.has_caddie { "Show the caddie's advice" } else { "Show the lesson" }}/>
   </div>
 }
 
@@ -50,7 +51,7 @@ pub view Notes() {
       <button on.click={panels.close()}>"Close"</button>
     </header>
     <p>{game.play.hole.lesson}</p>
-    if game.has_caddie { <Advice/> }
+    if setup.has_caddie { <Advice/> }
     if rounds.has_hole_ended and rounds.hole_score is some(score) {
       <ScoreSummary score={score}/>
     } else if game.play.outcome() is some(ended) and game.play.shot is some(shot) {
@@ -92,7 +93,7 @@ pub view Report() {
     } else if game.play.is_waiting {
       <Waiting/>
     } else if @outcome is some(ended) and game.play.shot is some(shot) {
-      <div class="result glass" class.made={ended is :made(_)} class.brief={game.is_lining_up}>
+      <div class="result glass" class.made={ended is :made(_)} class.brief={setup.is_lining_up}>
         <ShotSummary shot={shot} ended={ended}/>
         <Unfold label="Show the whole report"/>
         <Choices can_go_on={ended is :made(_)}/>
@@ -178,7 +179,7 @@ pub view Menu() {
 
 pub view CaddieCall() {
   <div class="call" role="status">
-    if game.caddie_call is some(call) {
+    if setup.caddie_call is some(call) {
       <span class="glass {call.name}">{call.text}</span>
     }
   </div>

@@ -2,6 +2,7 @@
 import widgets/shortcuts { Command }
 import ./state/game
 import ./state/panels
+import ./state/setup
 import ./vector { Spot }
 
 pub type Order =
@@ -37,7 +38,7 @@ var listener = shortcuts.Listener()
 pub fn press(event: KeyEvent) {
   if event.key == " " {
     event.prevent_default()
-    if not event.repeat { game.begin_backswing() }
+    if not event.repeat { setup.begin_backswing() }
   } else if @listener.press(event, commands) is some(order) {
     // A T that's held would let the water go as soon as it had brought it back.
     if not (order == :try_again and event.repeat) { obey(order) }
@@ -47,19 +48,19 @@ pub fn press(event: KeyEvent) {
 pub fn release(event: KeyEvent) {
   if event.key == " " and panels.shown is none {
     event.prevent_default()
-    game.release_backswing()
+    setup.release_backswing()
   }
 }
 
 fn obey(order: Order) {
   match order {
-    :aim(right, up) => game.nudge_launch(right, up)
-    :move_pebble(step) => game.nudge_pebble_target(step)
+    :aim(right, up) => setup.nudge_launch(right, up)
+    :move_pebble(step) => setup.nudge_pebble_target(step)
     :throw => game.throw_pebble()
     :replay => panels.open_replay()
     :try_again => if game.play.is_waiting { game.let_run() } else { game.try_again() }
-    :caddie => game.toggle_caddie()
+    :caddie => setup.toggle_caddie()
     :help => panels.open(:help)
-    :cancel => game.cancel_backswing()
+    :cancel => setup.cancel_backswing()
   }
 }

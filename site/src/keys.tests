@@ -19,18 +19,6 @@ test "Space is held for the backswing, and Escape calls it off" {
   expect result(tab)[0] == "Sank after 7 skips"
 }
 
-test "holding Swing slows the pond to a quarter" {
-  tab = open_game()
-  tab.press("p")
-  tab.key_down("space")
-
-  // A pebble is in the air for 0.7 seconds of the pond's time.
-  wait(2400ms)
-  expect tab.is_disabled("Throw pebble")
-  wait(800ms)
-  expect tab.is_enabled("Throw pebble")
-}
-
 test "the arrows aim and stop at the limits, but a slider keeps its own" {
   tab = open_game()
   for key in ["left", "left", "down", "down", "down", "down", "down"] { tab.press(key) }

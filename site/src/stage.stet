@@ -7,6 +7,7 @@ import ./draw/light
 import ./draw/scene { Scene }
 import ./state/game
 import ./state/panels
+import ./state/setup
 import ./vector { Spot }
 
 // A press this many pixels from the pebble's target can take hold of it.
@@ -32,7 +33,7 @@ fn pixels_from(event: PointerEvent, marker: Spot) -> F64 {
 
 fn is_on_pebble(event: PointerEvent) -> Bool {
   game.play.hole.has_pebbles
-    and takes_target(pixels_from(event, game.pebble_target), pixels_from(event, game.landing))
+    and takes_target(pixels_from(event, setup.pebble_target), pixels_from(event, setup.landing))
 }
 
 pub view Stage() {
@@ -50,7 +51,7 @@ pub view Stage() {
     held = @drag else return
     if held.pointer != event.id { return }
     spot = camera_for(event).spot_under(event.x, event.y)
-    if held.moves_pebble { game.move_pebble_target(spot) } else { game.aim_at(spot) }
+    if held.moves_pebble { setup.move_pebble_target(spot) } else { setup.aim_at(spot) }
   }
 
   fn release(event: PointerEvent) {
@@ -83,18 +84,21 @@ fn paint(canvas: HTMLCanvasElement) {
     // Nothing moves behind a panel, so one picture will do there.
     var is_painted = false
     while game.number == number and brush.size_of(canvas) == size {
-      if panels.shown is none or not is_painted { frame.draw(pen, view, game.play, setup()) }
+      if panels.shown is none or not is_painted {
+        frame.draw(pen, view, game.play, current_setup())
+      }
+
       is_painted = true
       _ = await Window.next_frame()
     }
   }
 }
 
-fn setup() -> Setup? {
+fn current_setup() -> Setup? {
   Setup {
-    forecast: try game.forecast,
-    landing: game.landing,
-    pebble_target: game.pebble_target,
-    backswing: game.backswing else 0.0,
+    forecast: try setup.forecast,
+    landing: setup.landing,
+    pebble_target: setup.pebble_target,
+    backswing: setup.backswing else 0.0,
   }
 }

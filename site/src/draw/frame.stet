@@ -13,7 +13,7 @@ import ./scene { Scene }
 // What the player is setting up. `backswing` runs from 0 to 1.
 pub data Setup { forecast: Shot, landing: Spot, pebble_target: Spot, backswing: F64 }
 
-// There's no setup while a ball is out.
+// There's no setup while a ball is out, or once a round's hole has ended.
 pub fn draw(pen: Pen, view: Scene, play: Play, setup: Setup?) {
   // The water that's drawn is the whole pond in play, as it is at this moment.
   claim before Scene.draw_pond(_, _, surface) { identical(surface, play.pond.surface(play.now)) }

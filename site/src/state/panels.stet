@@ -1,11 +1,12 @@
 // Which panel is open. The pond stands still while one covers it, so no wave is missed.
 import ./game
+import ./setup
 
 pub type Panel = scorecard | replay | help | notes
 pub var shown: Panel? = none
 
 pub fn open(panel: Panel) {
-  game.cancel_backswing()
+  setup.cancel_backswing()
   @shown = panel
 }
 

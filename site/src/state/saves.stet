@@ -10,6 +10,9 @@ import ../shot { Shot }
 live saved_card = storage.slot("card", Card())
 pub live star_card = @saved_card.value
 
+// The hole that the page opens on, in practice.
+pub fn opening_hole() -> HoleNumber { @star_card.first_unfinished() else 1 }
+
 pub fn record_stars(hole: HoleNumber, shot: Shot) {
   @saved_card.change(it => it.record(hole, shot))
 }
