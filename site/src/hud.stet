@@ -6,13 +6,25 @@ import ./outcome { Outcome }
 import ./round { Round }
 import ./score { Score }
 import ./scorecard { StarRow }
-import ./shot { Shot }
 import ./sounds
 import ./state/game
 import ./state/panels
 import ./state/rounds
 import ./state/setup
 import ./words
+
+type Due = score(Score) | waiting | shot(Outcome)
+
+// The report that's over the pond, which the notes repeat.
+live due_report: Due? = if rounds.has_hole_ended and rounds.hole_score is some(score) {
+  :score(score)
+} else if game.play.is_waiting {
+  :waiting
+} else if game.play.outcome() is some(ended) {
+  :shot(ended)
+} else {
+  none
+}
 
 pub view HoleTitle() {
   <div class="hole glass">
@@ -52,10 +64,10 @@ pub view Notes() {
     </header>
     <p>{game.play.hole.lesson}</p>
     if setup.has_caddie { <Advice/> }
-    if rounds.has_hole_ended and rounds.hole_score is some(score) {
-      <ScoreSummary score={score}/>
-    } else if game.play.outcome() is some(ended) and game.play.shot is some(shot) {
-      <ShotSummary shot={shot} ended={ended}/>
+    match @due_report {
+      some(:score(score)) => <ScoreSummary score={score}/>
+      some(:shot(ended)) => <ShotSummary ended={ended}/>
+      some(:waiting) | none => {}
     }
   </dialog.Dialog>
 }
@@ -85,24 +97,27 @@ pub view SkipCount() {
 }
 
 pub view Report() {
-  live outcome = game.play.outcome()
-
   <div class="report" role="status">
-    if rounds.has_hole_ended and rounds.hole_score is some(score) {
-      <ScoreReport score={score}/>
-    } else if game.play.is_waiting {
-      <Waiting/>
-    } else if @outcome is some(ended) and game.play.shot is some(shot) {
-      <div class="result glass" class.made={ended is :made(_)} class.brief={setup.is_lining_up}>
-        <ShotSummary shot={shot} ended={ended}/>
-        <Unfold label="Show the whole report"/>
-        <Choices can_go_on={ended is :made(_)}/>
-      </div>
+    match @due_report {
+      some(:score(score)) => <ScoreReport score={score}/>
+      some(:waiting) => <Waiting/>
+      some(:shot(ended)) => <ShotReport ended={ended}/>
+      none => {}
     }
   </div>
 }
 
-view ShotSummary(shot: Shot, ended: Outcome) {
+view ShotReport(ended: Outcome) {
+  <div class="result glass" class.made={ended is :made(_)} class.brief={setup.is_lining_up}>
+    <ShotSummary ended={ended}/>
+    <Unfold label="Show the whole report"/>
+    <Choices can_go_on={ended is :made(_)}/>
+  </div>
+}
+
+view ShotSummary(ended: Outcome) {
+  shot = game.play.shot else return
+
   <div>
     if ended is :made(stars) { <StarRow count={stars}/> }
     <h3>{words.headline(shot, ended)}</h3>
