@@ -29,7 +29,7 @@ fn short_windows() -> List<(Int, Int)> {
   fixed_windows.filter(((width, height)) => height < if width > height { 360 } else { 640 })
 }
 
-// These lie on either side of a size at which style.css changes the layout.
+// These lie on either side of a size at which the layout changes, as set at style.css's top.
 fn edge_windows() -> List<(Int, Int)> {
   heights = [320, 359, 360, 539, 540, 639, 640, 703, 704]
   [359, 360, 639, 640, 641, 704, 705, 720, 721, 992, 993]

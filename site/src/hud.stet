@@ -108,7 +108,12 @@ pub view Report() {
 }
 
 view ShotReport(ended: Outcome) {
-  <div class="result glass" class.made={ended is :made(_)} class.brief={setup.is_lining_up}>
+  <div
+    class="result glass"
+    class.made={ended is :made(_)}
+    class.finishing={ended is :made(_)}
+    class.brief={setup.is_lining_up}
+  >
     <ShotSummary ended={ended}/>
     <Unfold label="Show the whole report"/>
     <Choices can_go_on={ended is :made(_)}/>
@@ -118,7 +123,7 @@ view ShotReport(ended: Outcome) {
 view ShotSummary(ended: Outcome) {
   shot = game.play.shot else return
 
-  <div>
+  <div class="summary">
     if ended is :made(stars) { <StarRow count={stars}/> }
     <h3>{words.headline(shot, ended)}</h3>
     <p>{words.detail(shot, ended, game.play.hole)}</p>
@@ -145,7 +150,7 @@ view ScoreReport(score: Score) {
 }
 
 view ScoreSummary(score: Score) {
-  <div>
+  <div class="summary">
     <h3>{words.score_name(score)}</h3>
     <p>{words.score_detail(score)}</p>
     if game.play.outcome() is some(ended) and game.play.shot is some(shot) {

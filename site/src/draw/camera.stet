@@ -19,7 +19,14 @@ pub data Camera {
   up: F64 = 1.0,
 }
 
-// The row of buttons at the top of a short screen ends just above this many pixels.
+// These three are in pixels, and follow site/style.css, which names them at its top.
+
+// An upright window that's no wider than this has the hole's title and lesson under the menu, and
+// the picture leaves this much room for them all.
+const narrow_width = 640.0
+const stacked_hud_height = 185.0
+
+// The row of buttons at the top of a low window ends just above this.
 const menu_bottom = 42.0
 
 // Frames a hole. A wide canvas sees it from the side, and a tall one from behind the tee.
@@ -34,10 +41,8 @@ pub fn Camera.framing(layout: Layout, width: F64, height: F64) -> Camera {
   (left, right) = range_of(seen.map(pixel => pixel.x))
   (top, bottom) = range_of(seen.map(pixel => pixel.y))
 
-  // On a narrow screen that's upright, the hole's name and lesson take up the whole top of the
-  // picture.
-  room = if width <= 640.0 and wideness < 1.0 {
-    (height - 185.0).clamp(0.5 * height, 0.7 * height)
+  room = if width <= narrow_width and wideness < 1.0 {
+    (height - stacked_hud_height).clamp(0.5 * height, 0.7 * height)
   } else {
     0.7 * height
   }
