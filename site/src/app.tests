@@ -1,7 +1,8 @@
 // A swing from start to finish, and the page as a whole.
 import test_tabs { css, wait }
 import ./launch { Launch }
-import ./playing { hit, open_game, result, set_launch, settings, skip_count }
+import ./launches { good_on_third, safe_shot }
+import ./playing { choose_hole, hit, open_game, result, set_launch, settings, skip_count }
 
 with test_tabs
 
@@ -16,6 +17,21 @@ test "the first swing skips and falls short, and the skips are counted as they h
   expect tab.count(css(".pips .lit")) == 1 and tab.count(css(".pips i")) == 3
   expect result(tab) == ["Sank after 7 skips", "It was down to 5.0 m/s, and a skip needs 5.5."]
   expect skip_count(tab) == "7 skips, 3 needed" and tab.count(css(".pips .lit")) == 7
+}
+
+test "README.md's example finishes the first hole, and the third with a pebble" {
+  set_time_limit(120s)
+  tab = open_game()
+  hit(tab, safe_shot)
+  expect result(tab) == ["On the green, with 4 skips!", "It stopped 1.3 m from the cup."]
+  choose_hole(tab, 3)
+  set_launch(tab, good_on_third)
+  tab.set_frame_rate(10)
+  wait(200ms)
+  tab.click("Throw pebble")
+  wait(each(1700ms, 2100ms))
+  tab.click("Swing")
+  expect result(tab)[0] == "On the green, with 2 skips!"
 }
 
 test "a normal shot hits the branches" {
